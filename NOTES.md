@@ -1,0 +1,27 @@
+# Notes
+
+## Open questions about the spec
+SPEC.md is a brief, so these were decided here. The owner may want them otherwise.
+
+- **Does a pass use an attempt?** Yes, and the count never starts again. A nurse who passes at her
+  last attempt can't sit again when that pass expires.
+- **What does an absence without an excuse cost?** An attempt. It starts no wait.
+- **What does a near miss extend?** The coordinator chooses for each exam: the stay, named passes or
+  both, by how many months, and how many times. A near miss on a voluntary retake earns nothing, so
+  that nobody can gain time by failing on purpose.
+- **When does a result take effect?** On the day of the sitting, as there's no date of publication.
+  It opens the next stage from the day after.
+- **May a nurse sit after her stay has ended,** say on a visitor's visa? No. But the stay limits only
+  sittings, so a later exemption can still complete the qualification.
+
+## Rules that must always hold
+1. A nurse is qualified only if all her required passes were valid on the same day. She is qualified
+   from the first such day, and it's never taken back.
+2. An excused absence never uses an attempt.
+3. Failing a voluntary retake never removes or shortens a pass that is still valid. Nor does anything
+   else.
+4. No sitting counts, or is offered, unless the nurse holds its prerequisites, has an attempt left,
+   has served her wait and is within her stay.
+5. A near miss earns the extension that was promised, and nothing else earns one. It never brings
+   back a pass that has expired.
+6. A nurse who passes at the sitting called her last chance is still in time.
