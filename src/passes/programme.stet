@@ -1,0 +1,80 @@
+// The coordinator's rules: the exams, when they're held, and which of them make the qualification.
+import time { Date }
+import ./periods { Months }
+
+pub type Positive = Int where it >= 1
+pub type Days = Int where it >= 0
+
+pub data Exam {
+  name: Text,
+  sittings: List<Date>,
+  prerequisites: List<Text> = [],  // Each needs a pass from an earlier day that's still valid.
+  attempt_limit: Positive? = none,
+  valid_months: Months? = none,  // Without this, a pass never expires.
+  wait_days: Days = 0,           // From a failure to the first day on which she may sit again.
+}
+
+// Rules that have been checked. The exams keep the coordinator's order, in which each comes after
+// its prerequisites, and their sittings are in order of date.
+pub type Programme {
+  pub readonly qualification: Text,
+  pub readonly required: List<Text>,
+  pub readonly exams: Map<Text, Exam>,
+}
+
+pub type InvalidProgramme =
+  | nothing_required
+  | unknown_exam(Text)
+  | repeated_exam(Text)
+  | repeated_sitting(exam: Text, date: Date)
+  | misplaced_prerequisite(exam: Text, prerequisite: Text)
+
+pub InvalidProgramme is Shown {
+  fn text(self) -> Text {
+    match self {
+      :nothing_required => "the qualification has to require at least one exam"
+      :unknown_exam(name) => "no exam is named {name}"
+      :repeated_exam(name) => "two exams are named {name}"
+      :repeated_sitting(exam, date) => "{exam} has two sittings on {date}"
+      :misplaced_prerequisite(exam, prerequisite) =>
+        "{exam} needs {prerequisite}, which has to be listed before it"
+    }
+  }
+}
+
+// Each exam has to be listed after its prerequisites, which also rules out a circle of them.
+pub fn Programme.new(qualification: Str, required: [Text], exams: [Exam]) -> Programme {
+  if required.is_empty() { fail InvalidProgramme.nothing_required }
+
+  names = Set.of(exams.map(exam => exam.name))
+  for name in required + exams.flat_map(exam => exam.prerequisites) {
+    if not names.has(name) { fail InvalidProgramme.unknown_exam(name) }
+  }
+
+  var checked = Map<Text, Exam>()
+  for exam in exams {
+    if checked.has(exam.name) { fail InvalidProgramme.repeated_exam(exam.name) }
+    if exam.prerequisites.first_where(name => not checked.has(name)) is some(prerequisite) {
+      fail InvalidProgramme.misplaced_prerequisite(exam.name, prerequisite)
+    }
+
+    checked[exam.name] = Exam { ..exam, sittings: ordered_sittings(exam) }
+  }
+
+  Programme { qualification, required: copy required, exams: checked }
+}
+
+fn ordered_sittings(exam: Exam) -> List<Date> {
+  dates = exam.sittings.sorted()
+  for at in 1..dates.size {
+    // This is more likely to be a mistyped date than a harmless copy.
+    if dates[at - 1] == dates[at] { fail InvalidProgramme.repeated_sitting(exam.name, dates[at]) }
+  }
+
+  dates
+}
+
+// Returns the last day on which a pass from a sitting on `date` is valid.
+pub fn Exam.pass_valid_until(self, date: Date) -> Date {
+  if @valid_months is some(months) { periods.last_day(date, months) } else { periods.for_good }
+}

@@ -1,0 +1,6 @@
+// Helpers that the tests share.
+import time { Date }
+
+pub fn day(text: Str) -> Date { Date.parse(text) else panic("a test has a mistyped date") }
+
+pub fn days(texts: Str) -> List<Date> { texts.words().map(word => day(word)) }
