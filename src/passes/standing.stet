@@ -1,0 +1,178 @@
+// Where one candidate stands on a given day. It's always worked out from her whole history, so a
+// correction, such as an absence that's excused afterwards, is just a changed entry.
+import time { Date }
+import ./periods
+import ./programme { Exam, Positive, Programme }
+
+pub type Outcome =
+  | passed
+  | failed(missed_by: Positive?)  // The points that she lacked, if they're known.
+  | absent
+  | excused
+  | exempt(until: Date?)  // This counts as a pass. It's dated when it was granted, on any day.
+
+pub data Entry { date: Date, exam: Text, outcome: Outcome }
+
+// An unbroken period for which an exam counts as passed.
+pub data Pass { since: Date, until: Date, is_exemption: Bool = false }
+
+// A candidate's record in one exam.
+pub data Progress {
+  pass: Pass? = none,  // Her latest, which may have expired.
+  attempts: Int = 0,
+  last_failure: Date? = none,
+  last_sitting: Date? = none,  // The latest for which she has a result or an absence.
+}
+
+pub type Standing {
+  pub readonly programme: Frozen<Programme>,
+  pub readonly today: Date,
+  pub readonly stay_ends: Date,
+  pub readonly awarded: Date? = none,
+  by_exam: Map<Text, Progress> = Map(),
+}
+
+pub type Refusal =
+  | unknown_exam
+  | no_such_sitting
+  | already_recorded
+  | stay_ended(Date)
+  | no_attempts_left
+  | waiting(failed_on: Date)
+  | missing_prerequisite(Text)
+  | ends_before_granted
+
+pub Refusal is Shown {
+  fn text(self) -> Text {
+    match self {
+      :unknown_exam => "the programme has no such exam"
+      :no_such_sitting => "no sitting is listed on that day"
+      :already_recorded => "that sitting already has a result or an absence"
+      :stay_ended(date) => "the stay ended on {date}"
+      :no_attempts_left => "no attempts are left"
+      :waiting(failed_on) => "the wait after the failure on {failed_on} isn't over"
+      :missing_prerequisite(name) => "it needs a valid pass in {name} from an earlier day"
+      :ends_before_granted => "the exemption ends before it was granted"
+    }
+  }
+}
+
+pub data RefusedEntry { entry: Entry, reason: Refusal }
+
+pub RefusedEntry is Shown {
+  fn text(self) -> Text { "{@entry.exam} on {@entry.date}: {@reason}" }
+}
+
+// Works out a candidate's standing at the end of `today`. `stay_ends` is the last day of the stay
+// that she was first given. Her history can be in any order, and entries after today are left out.
+// It fails at the earliest entry that the rules don't allow, since all that follows may rest on it.
+pub fn Standing.new(
+  programme: Frozen<Programme>,
+  stay_ends: Date,
+  history: [Entry],
+  today: Date,
+) -> Standing {
+  var standing = Standing { programme, today, stay_ends }
+  for entry in history.filter(entry => entry.date <= today).sorted_by(entry => order(entry)) {
+    standing.record(entry) catch reason { fail RefusedEntry { entry, reason } }
+  }
+
+  standing
+}
+
+// Entries of one day are put in a fixed order, so that the order of the history never matters.
+fn order(entry: Entry) -> (Date, Int, Text) {
+  rank = match entry.outcome {
+    :exempt(_) => 0
+    :passed => 1
+    :failed(_) | :absent | :excused => 2
+  }
+
+  (entry.date, rank, entry.exam)
+}
+
+pub fn Standing.progress(self, exam: Str) -> Progress { @by_exam.get(exam) else Progress {} }
+
+pub fn Standing.has_valid_pass(self, exam: Str, date: Date) -> Bool {
+  @progress(exam).pass is some(pass) and pass.since <= date <= pass.until
+}
+
+// A pass opens the next stage from the day after it was gained.
+pub fn Standing.meets_prerequisite(self, prerequisite: Str, sitting: Date) -> Bool {
+  @progress(prerequisite).pass is some(pass) and pass.since < sitting <= pass.until
+}
+
+// Says why she may not sit an exam on a day, whatever passes she holds by then.
+pub fn Standing.bar(self, exam: Exam, date: Date) -> Refusal? {
+  progress = @progress(exam.name)
+  if progress.last_sitting == date { return :already_recorded }
+  if exam.attempt_limit is some(limit) and progress.attempts >= limit { return :no_attempts_left }
+  if date > @stay_ends { return :stay_ended(@stay_ends) }
+  if progress.last_failure is some(failed) and time.days_between(failed, date) < exam.wait_days {
+    return :waiting(failed)
+  }
+
+  none
+}
+
+// Says why she may not sit an exam on a day, with the passes that she holds now.
+pub fn Standing.refusal(self, exam: Exam, date: Date) -> Refusal? {
+  if not exam.sittings.has(date) { return :no_such_sitting }
+  if @bar(exam, date) is some(reason) { return reason }
+  :missing_prerequisite(
+    try exam.prerequisites.first_where(name => not @meets_prerequisite(name, date))
+  )
+}
+
+// Returns the sittings from today on that she may enter, if nothing changes before them.
+pub fn Standing.open_sittings(self, exam: Exam) -> List<Date> {
+  exam.sittings.filter(date => date >= @today and @refusal(exam, date) is none)
+}
+
+fn Standing.entry_refusal(self, exam: Exam, entry: Entry) -> Refusal? {
+  match entry.outcome {
+    :passed | :failed(_) | :absent => @refusal(exam, entry.date)
+    // It costs nothing, so it doesn't matter whether she could have sat.
+    :excused => {
+      if not exam.sittings.has(entry.date) { return :no_such_sitting }
+      if @progress(exam.name).last_sitting == entry.date { :already_recorded } else { none }
+    }
+    :exempt(until) => if until is some(last) and last < entry.date {
+      :ends_before_granted
+    } else {
+      none
+    }
+  }
+}
+
+// Entries have to come in order of date.
+fn Standing.record(edit self, entry: Entry) {
+  exam = @programme.exams.get(entry.exam) else fail Refusal.unknown_exam
+  if @entry_refusal(exam, entry) is some(reason) { fail reason }
+
+  @by_exam[entry.exam] = @progress(entry.exam).after(exam, entry)
+  if @awarded is none and @programme.required.all(name => @has_valid_pass(name, entry.date)) {
+    @awarded = entry.date
+  }
+}
+
+fn Progress.after(self, exam: Exam, entry: Entry) -> Progress {
+  date = entry.date
+  attempted = Progress { ..self, attempts: @attempts + 1, last_sitting: date }
+  match entry.outcome {
+    :passed => attempted.with_pass(Pass { since: date, until: exam.pass_valid_until(date) })
+    :failed(_) => Progress { ..attempted, last_failure: date }
+    :absent => attempted
+    :excused => Progress { ..self, last_sitting: date }
+    :exempt(until) =>
+      @with_pass(Pass { since: date, until: until else periods.for_good, is_exemption: true })
+  }
+}
+
+// A pass that's gained while another is valid can only make it last longer.
+fn Progress.with_pass(self, gained: Pass) -> Progress {
+  held = @pass else return Progress { ..self, pass: gained }
+  if held.until < gained.since { return Progress { ..self, pass: gained } }
+  if held.until >= gained.until { return self }
+  Progress { ..self, pass: Pass { ..gained, since: held.since } }
+}

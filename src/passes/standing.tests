@@ -1,0 +1,143 @@
+import ./samples { day, days, entry }
+
+const language = Exam {
+  name: "language",
+  sittings: days("2025-07-01 2025-12-01 2026-02-15 2026-06-30 2026-07-01 2026-12-01 2027-07-01"),
+  valid_months: 12,
+}
+
+const nursing = Exam {
+  name: "nursing",
+  sittings: days("2026-02-15 2026-05-15 2026-05-16 2026-06-30 2026-07-01 2027-02-15 2028-02-15"),
+  prerequisites: ["language"],
+  attempt_limit: 2,
+  wait_days: 90,
+}
+
+const ethics = Exam {
+  name: "ethics",
+  sittings: days("2026-06-30 2026-07-01 2027-12-31 2028-01-01"),
+}
+
+// The stay ends on 2027-12-31.
+fn after(history: [Entry], today: Str = "2030-01-01") -> Standing {
+  rules = Programme("Nurse", ["language", "nursing", "ethics"], [language, nursing, ethics])
+  Standing(Frozen.of(rules), day("2027-12-31"), history, day(today))
+}
+
+// This is valid until 2026-06-30.
+const language_pass = entry("2025-07-01", "language", :passed)
+
+test "the award needs every pass to be valid on one day" {
+  two: List<Entry> = [language_pass, entry("2026-02-15", "nursing", :passed)]
+  expect after(two).awarded is none
+  expect after(two + [entry("2026-06-30", "ethics", :passed)]).awarded == day("2026-06-30")
+
+  a_day_late = two + [entry("2026-07-01", "ethics", :passed)]
+  expect after(a_day_late).awarded is none
+  expect after(a_day_late + [entry("2026-12-01", "language", :passed)]).awarded == day("2026-12-01")
+}
+
+test "exemptions count as passes, even after the stay" {
+  history = [
+    entry("2025-01-01", "language", :exempt(none)),
+    entry("2027-02-15", "nursing", :passed),
+    entry("2029-03-03", "ethics", :exempt(day("2029-03-03"))),
+  ]
+  expect after(history).awarded == day("2029-03-03")
+  expect after(history).progress("language").attempts == 0
+}
+
+test "an excused absence uses no attempt, and any other does" {
+  for (outcome, attempts) in [
+    (Outcome.excused, 0),
+    (:absent, 1),
+    (:failed(none), 1),
+    (:passed, 1),
+  ] {
+    standing = after([language_pass, entry("2026-02-15", "nursing", outcome)])
+    expect standing.progress("nursing").attempts == attempts
+  }
+}
+
+test "a voluntary retake never costs a pass" {
+  outcome = each(Outcome.failed(1), :absent, :excused, :exempt(day("2025-12-02")))
+  standing = after([language_pass, entry("2025-12-01", "language", outcome)])
+  expect standing.progress("language").pass
+    == Pass { since: day("2025-07-01"), until: day("2026-06-30") }
+}
+
+test "passing a retake renews a pass" {
+  standing = after([language_pass, entry("2025-12-01", "language", :passed)])
+  expect standing.progress("language").pass
+    == Pass { since: day("2025-07-01"), until: day("2026-11-30") }
+}
+
+test "a failure starts a wait, and an absence doesn't" {
+  failed = after([language_pass, entry("2026-02-15", "nursing", :failed(none))], "2026-02-15")
+  expect failed.open_sittings(nursing) == days("2026-05-16 2026-06-30")
+  expect failed.refusal(nursing, day("2026-05-15")) == :waiting(day("2026-02-15"))
+
+  absent = after([language_pass, entry("2026-02-15", "nursing", :absent)], "2026-02-15")
+  expect absent.open_sittings(nursing) == days("2026-05-15 2026-05-16 2026-06-30")
+}
+
+test "she may sit on the last day of her stay" {
+  expect after([], "2027-12-31").open_sittings(ethics) == days("2027-12-31")
+  expect after([entry("2028-01-01", "ethics", :passed)]) fails RefusedEntry {
+    reason: :stay_ended(_),
+    ..,
+  }
+}
+
+test "a prerequisite has to be passed on an earlier day, and still be valid" {
+  same_day: List<Entry> = [
+    entry("2026-02-15", "language", :passed),
+    entry("2026-02-15", "nursing", :passed),
+  ]
+  expect after(same_day) fails RefusedEntry { reason: :missing_prerequisite("language"), .. }
+  expect after(same_day + [language_pass]).has_valid_pass("nursing", day("2026-02-15"))
+  expect after([language_pass, entry("2026-07-01", "nursing", :passed)]) fails RefusedEntry {
+    reason: :missing_prerequisite("language"),
+    ..,
+  }
+}
+
+test "the attempt limit holds" {
+  used: List<Entry> = [
+    language_pass,
+    entry("2026-02-15", "nursing", :absent),
+    entry("2026-05-15", "nursing", :absent),
+  ]
+  expect after(used, "2026-05-15").open_sittings(nursing).is_empty()
+  expect after(used + [entry("2026-06-30", "nursing", :passed)]) fails RefusedEntry {
+    reason: :no_attempts_left,
+    ..,
+  }
+}
+
+test "entries that can't be right are refused" {
+  expect after([entry("2026-02-15", "law", :passed)]) fails RefusedEntry {
+    reason: :unknown_exam,
+    ..,
+  }
+
+  expect after([entry("2026-02-16", "ethics", each(Outcome.passed, :excused))]) fails RefusedEntry {
+    reason: :no_such_sitting,
+    ..,
+  }
+
+  expect after([
+    language_pass,
+    entry("2025-07-01", "language", each(Outcome.passed, :excused)),
+  ]) fails RefusedEntry { reason: :already_recorded, .. }
+  expect after([entry("2026-02-15", "ethics", :exempt(day("2026-02-14")))]) fails RefusedEntry {
+    reason: :ends_before_granted,
+    ..,
+  }
+}
+
+test "entries after today are left out" {
+  expect after([language_pass], "2025-06-30").progress("language") == Progress {}
+  expect after([language_pass], "2025-07-01").progress("language").attempts == 1
+}
