@@ -5,6 +5,15 @@ import ./periods { Months }
 pub type Positive = Int where it >= 1
 pub type Days = Int where it >= 0
 
+// What a narrow failure earns.
+pub data NearMiss {
+  within_points: Positive,
+  months: Months,
+  extends_stay: Bool = false,
+  extends_passes: List<Text> = [],  // Only those that are still valid on the day are extended.
+  times: Positive = 1,              // How often one candidate can earn this.
+}
+
 pub data Exam {
   name: Text,
   sittings: List<Date>,
@@ -12,6 +21,7 @@ pub data Exam {
   attempt_limit: Positive? = none,
   valid_months: Months? = none,  // Without this, a pass never expires.
   wait_days: Days = 0,           // From a failure to the first day on which she may sit again.
+  near_miss: NearMiss? = none,
 }
 
 // Rules that have been checked. The exams keep the coordinator's order, in which each comes after
@@ -28,6 +38,7 @@ pub type InvalidProgramme =
   | repeated_exam(Text)
   | repeated_sitting(exam: Text, date: Date)
   | misplaced_prerequisite(exam: Text, prerequisite: Text)
+  | extends_nothing(Text)
 
 pub InvalidProgramme is Shown {
   fn text(self) -> Text {
@@ -38,6 +49,7 @@ pub InvalidProgramme is Shown {
       :repeated_sitting(exam, date) => "{exam} has two sittings on {date}"
       :misplaced_prerequisite(exam, prerequisite) =>
         "{exam} needs {prerequisite}, which has to be listed before it"
+      :extends_nothing(exam) => "a near miss in {exam} extends neither the stay nor a pass"
     }
   }
 }
@@ -47,7 +59,7 @@ pub fn Programme.new(qualification: Str, required: [Text], exams: [Exam]) -> Pro
   if required.is_empty() { fail InvalidProgramme.nothing_required }
 
   names = Set.of(exams.map(exam => exam.name))
-  for name in required + exams.flat_map(exam => exam.prerequisites) {
+  for name in required + exams.flat_map(exam => exam.named_exams()) {
     if not names.has(name) { fail InvalidProgramme.unknown_exam(name) }
   }
 
@@ -58,10 +70,18 @@ pub fn Programme.new(qualification: Str, required: [Text], exams: [Exam]) -> Pro
       fail InvalidProgramme.misplaced_prerequisite(exam.name, prerequisite)
     }
 
+    if exam.near_miss is some(rule) and not rule.extends_stay and rule.extends_passes.is_empty() {
+      fail InvalidProgramme.extends_nothing(exam.name)
+    }
+
     checked[exam.name] = Exam { ..exam, sittings: ordered_sittings(exam) }
   }
 
   Programme { qualification, required: copy required, exams: checked }
+}
+
+fn Exam.named_exams(self) -> List<Text> {
+  if @near_miss is some(rule) { @prerequisites + rule.extends_passes } else { @prerequisites }
 }
 
 fn ordered_sittings(exam: Exam) -> List<Date> {

@@ -19,6 +19,20 @@ test "rules that make no sense are refused" {
   expect Programme("Nurse", ["a"], [twice]) fails :repeated_sitting("a", _)
 }
 
+test "a near miss has to extend something that exists" {
+  nothing = NearMiss { within_points: 5, months: 12 }
+  expect Programme(
+    "Nurse",
+    ["a"],
+    [Exam { ..exam("a"), near_miss: nothing }],
+  ) fails :extends_nothing("a")
+
+  unknown = NearMiss { ..nothing, extends_passes: ["b"] }
+  expect Programme("Nurse", ["a"], [Exam { ..exam("a"), near_miss: unknown }]) fails :unknown_exam(
+    "b"
+  )
+}
+
 test "a circle of prerequisites is refused" {
   expect Programme("Nurse", ["a"], [exam("a", ["a"])]) fails :misplaced_prerequisite("a", "a")
   expect Programme(

@@ -2,7 +2,7 @@
 // correction, such as an absence that's excused afterwards, is just a changed entry.
 import time { Date }
 import ./periods
-import ./programme { Exam, Positive, Programme }
+import ./programme { Exam, NearMiss, Positive, Programme }
 
 pub type Outcome =
   | passed
@@ -20,6 +20,7 @@ pub data Pass { since: Date, until: Date, is_exemption: Bool = false }
 pub data Progress {
   pass: Pass? = none,  // Her latest, which may have expired.
   attempts: Int = 0,
+  extensions: Int = 0,  // Those that near misses in this exam have earned.
   last_failure: Date? = none,
   last_sitting: Date? = none,  // The latest for which she has a result or an absence.
 }
@@ -27,7 +28,7 @@ pub data Progress {
 pub type Standing {
   pub readonly programme: Frozen<Programme>,
   pub readonly today: Date,
-  pub readonly stay_ends: Date,
+  pub readonly stay_ends: Date,  // This includes the extensions that she has earned.
   pub readonly awarded: Date? = none,
   by_exam: Map<Text, Progress> = Map(),
 }
@@ -81,6 +82,7 @@ pub fn Standing.new(
 }
 
 // Entries of one day are put in a fixed order, so that the order of the history never matters.
+// Passes come before failures, so a near miss extends a pass from the same day.
 fn order(entry: Entry) -> (Date, Int, Text) {
   rank = match entry.outcome {
     :exempt(_) => 0
@@ -150,9 +152,29 @@ fn Standing.record(edit self, entry: Entry) {
   exam = @programme.exams.get(entry.exam) else fail Refusal.unknown_exam
   if @entry_refusal(exam, entry) is some(reason) { fail reason }
 
+  earned = @extension_earned(exam, entry)
   @by_exam[entry.exam] = @progress(entry.exam).after(exam, entry)
+  if earned is some(rule) { @extend(rule, entry) }
   if @awarded is none and @programme.required.all(name => @has_valid_pass(name, entry.date)) {
     @awarded = entry.date
+  }
+}
+
+// A voluntary retake earns nothing, or she could gain time by failing on purpose.
+fn Standing.extension_earned(self, exam: Exam, entry: Entry) -> NearMiss? {
+  rule = try exam.near_miss
+  :failed(some(missed_by)) = entry.outcome else return none
+  if missed_by > rule.within_points or @progress(exam.name).extensions >= rule.times { return none }
+  if @has_valid_pass(exam.name, entry.date) { none } else { rule }
+}
+
+fn Standing.extend(edit self, rule: NearMiss, entry: Entry) {
+  if rule.extends_stay { @stay_ends = periods.extended(@stay_ends, rule.months) }
+  for name, edit progress in @by_exam {
+    if name == entry.exam { progress.extensions += 1 }
+    if progress.pass is some(pass) and pass.until >= entry.date and rule.extends_passes.has(name) {
+      progress.pass = Pass { ..pass, until: periods.extended(pass.until, rule.months) }
+    }
   }
 }
 

@@ -141,3 +141,52 @@ test "entries after today are left out" {
   expect after([language_pass], "2025-06-30").progress("language") == Progress {}
   expect after([language_pass], "2025-07-01").progress("language").attempts == 1
 }
+
+const stay_and_language = NearMiss {
+  within_points: 10,
+  months: 6,
+  extends_stay: true,
+  extends_passes: ["language"],
+}
+
+// Returns when her stay and her language pass end, where nursing has this rule and no other.
+fn ends_after(rule: NearMiss, history: [Entry]) -> List<Date> {
+  open = Exam { name: "nursing", sittings: nursing.sittings, near_miss: rule }
+  rules = Frozen.of(Programme("Nurse", ["nursing"], [language, open]))
+  standing = Standing(rules, day("2027-12-31"), [language_pass] + history, day("2030-01-01"))
+  pass = standing.progress("language").pass else panic("she passed it")
+  [standing.stay_ends, pass.until]
+}
+
+fn missed(date: Str, points: Positive?) -> Entry { entry(date, "nursing", :failed(points)) }
+
+const not_extended = days("2027-12-31 2026-06-30")
+
+test "a near miss extends what its rule names" {
+  history = [missed("2026-06-30", 10)]
+  expect ends_after(stay_and_language, history) == days("2028-06-30 2026-12-31")
+  expect ends_after(NearMiss { ..stay_and_language, extends_stay: false }, history)
+    == days("2027-12-31 2026-12-31")
+  expect ends_after(NearMiss { ..stay_and_language, extends_passes: [] }, history)
+    == days("2028-06-30 2026-06-30")
+}
+
+test "a wider miss, an unknown one and a voluntary retake earn nothing" {
+  expect ends_after(stay_and_language, [missed("2026-02-15", 11)]) == not_extended
+  expect ends_after(stay_and_language, [missed("2026-02-15", none)]) == not_extended
+  expect ends_after(stay_and_language, [
+    entry("2026-02-15", "nursing", :passed),
+    missed("2026-05-15", 1),
+  ]) == not_extended
+}
+
+test "a near miss doesn't bring back a pass that has expired" {
+  expect ends_after(stay_and_language, [missed("2026-07-01", 1)]) == days("2028-06-30 2026-06-30")
+}
+
+test "an extension is earned only as often as its rule says" {
+  history = [missed("2026-02-15", 1), missed("2026-07-01", 1), missed("2028-02-15", 1)]
+  expect ends_after(stay_and_language, history) == days("2028-06-30 2026-12-31")
+  expect ends_after(NearMiss { ..stay_and_language, times: 2 }, history)
+    == days("2028-12-31 2027-06-30")
+}
