@@ -31,6 +31,7 @@ pub type Programme {
   pub readonly required: List<Text>,
   pub readonly exams: Map<Text, Exam>,
 }
+  claim every name, exam in @exams { exam.name == name }
 
 pub type InvalidProgramme =
   | nothing_required

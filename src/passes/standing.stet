@@ -119,6 +119,8 @@ pub fn Standing.bar(self, exam: Exam, date: Date) -> Refusal? {
 
 // Says why she may not sit an exam on a day, with the passes that she holds now.
 pub fn Standing.refusal(self, exam: Exam, date: Date) -> Refusal? {
+  claim (result is none) == @may_sit(exam, date)
+
   if not exam.sittings.has(date) { return :no_such_sitting }
   if @bar(exam, date) is some(reason) { return reason }
   :missing_prerequisite(
@@ -128,6 +130,11 @@ pub fn Standing.refusal(self, exam: Exam, date: Date) -> Refusal? {
 
 // Returns the sittings from today on that she may enter, if nothing changes before them.
 pub fn Standing.open_sittings(self, exam: Exam) -> List<Date> {
+  claim every date in result { date >= @today and @may_sit(exam, date) }
+  claim every date in exam.sittings {
+    if date >= @today and @may_sit(exam, date) { result.has(date) }
+  }
+
   exam.sittings.filter(date => date >= @today and @refusal(exam, date) is none)
 }
 
@@ -149,6 +156,52 @@ fn Standing.entry_refusal(self, exam: Exam, entry: Entry) -> Refusal? {
 
 // Entries have to come in order of date.
 fn Standing.record(edit self, entry: Entry) {
+  claim if fails { identical(self, old self) }
+
+  // She's qualified exactly when all her required passes are valid on one day, and stays so.
+  claim if old @awarded is not none { @awarded == old @awarded }
+  claim if succeeds and old @awarded is none {
+    if @holds_all_on(entry.date) { @awarded == entry.date } else { @awarded is none }
+  }
+
+  // Only a sitting that she took, or missed with no excuse, uses an attempt.
+  claim if succeeds {
+    every name: Text {
+      @progress(name).attempts
+        == (old self).progress(name).attempts
+          + if name == entry.exam and is_attempt(entry.outcome) { 1 } else { 0 }
+    }
+  }
+
+  // No entry takes a day from a pass that's still valid.
+  claim every name: Text {
+    if (old self).progress(name).pass is some(held) and held.until >= entry.date {
+      @progress(name).pass is some(kept) and kept.since == held.since and kept.until >= held.until
+    }
+  }
+
+  // Only passing an exam, or being exempted from it, gives a pass or brings one back.
+  claim every name: Text {
+    if not (old self).has_valid_pass(name, entry.date) and @has_valid_pass(name, entry.date) {
+      name == entry.exam and entry.outcome is :passed | :exempt(_)
+    }
+  }
+
+  // A sitting counts only if she was allowed to take it.
+  claim if succeeds and is_attempt(entry.outcome) {
+    @programme.exams.get(entry.exam) is some(exam) and (old self).may_sit(exam, entry.date)
+  }
+
+  // The stay never gets shorter, and only a near miss makes it longer.
+  claim @stay_ends >= old @stay_ends
+  claim if @stay_ends != old @stay_ends {
+    entry.outcome is :failed(some(points))
+      and @programme.exams.get(entry.exam) is some(exam)
+      and exam.near_miss is some(rule)
+      and points <= rule.within_points
+      and rule.extends_stay
+  }
+
   exam = @programme.exams.get(entry.exam) else fail Refusal.unknown_exam
   if @entry_refusal(exam, entry) is some(reason) { fail reason }
 
@@ -169,6 +222,12 @@ fn Standing.extension_earned(self, exam: Exam, entry: Entry) -> NearMiss? {
 }
 
 fn Standing.extend(edit self, rule: NearMiss, entry: Entry) {
+  claim identical(self, Standing { ..old self, stay_ends: @stay_ends, by_exam: @by_exam })
+  claim @stay_ends >= old @stay_ends, rule.extends_stay or @stay_ends == old @stay_ends
+  claim every name: Text {
+    is_kept((old self).progress(name), @progress(name), entry.date)
+  }
+
   if rule.extends_stay { @stay_ends = periods.extended(@stay_ends, rule.months) }
   for name, edit progress in @by_exam {
     if name == entry.exam { progress.extensions += 1 }
@@ -197,4 +256,41 @@ fn Progress.with_pass(self, gained: Pass) -> Progress {
   if held.until < gained.since { return Progress { ..self, pass: gained } }
   if held.until >= gained.until { return self }
   Progress { ..self, pass: Pass { ..gained, since: held.since } }
+}
+
+spec fn is_attempt(outcome: Outcome) -> Bool { outcome is :passed | :failed(_) | :absent }
+
+spec fn Standing.holds_all_on(self, date: Date) -> Bool {
+  every name in @programme.required {
+    @by_exam.get(name) is some(progress)
+      and progress.pass is some(pass)
+      and pass.since <= date <= pass.until
+  }
+}
+
+spec fn Standing.may_sit(self, exam: Exam, date: Date) -> Bool {
+  progress = @progress(exam.name)
+  exam.sittings.has(date)
+    and date <= @stay_ends
+    and progress.last_sitting != date
+    and (if exam.attempt_limit is some(limit) { progress.attempts < limit } else { true })
+    and (if progress.last_failure is some(failed) {
+      time.epoch_day(date) >= time.epoch_day(failed) + exam.wait_days
+    } else {
+      true
+    })
+    and every name in exam.prerequisites {
+      @progress(name).pass is some(pass) and pass.since < date <= pass.until
+    }
+}
+
+// An extension on `date` leaves the attempts alone, and can only lengthen a pass that's still
+// valid.
+spec fn is_kept(before: Progress, after: Progress, date: Date) -> Bool {
+  after.attempts == before.attempts
+    and if before.pass is some(held) and held.until >= date {
+      after.pass is some(kept) and kept.since == held.since and kept.until >= held.until
+    } else {
+      after.pass == before.pass
+    }
 }
