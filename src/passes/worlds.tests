@@ -1,0 +1,82 @@
+// Small, crowded programmes and histories, which the model tests draw from a seed.
+import random { Rng }
+import time { Date }
+import ./programme { Exam, NearMiss, Programme }
+import ./samples { day }
+import ./standing { Entry, Outcome }
+
+// These are the first and last days of 15 months, so a sitting often falls on the day that a pass
+// or a stay ends, or on the day after.
+pub const dates: List<Date> = day("2027-01-01")
+  .through(day("2028-03-31"))
+  .filter(date => date.day == 1 or date == date.year_month().last_day())
+
+pub fn one_of<T: Copy>(edit rng: Rng, choices: [T]) -> T { choices[rng.below(choices.size)] }
+
+fn some_of<T: Copy>(edit rng: Rng, choices: [T], percent: Int) -> List<T> {
+  var chosen = List<T>()
+  for choice in choices {
+    if rng.below(100) < percent { chosen.push(choice) }
+  }
+
+  chosen
+}
+
+pub fn draw_programme(edit rng: Rng) -> Programme {
+  names: List<Text> = ["a", "b", "c"]
+  var exams = List<Exam>()
+  for at, name in names {
+    near_miss = NearMiss {
+      within_points: 2,
+      months: 1 + rng.below(3),
+      extends_stay: rng.below(2) == 0,
+      extends_passes: some_of(edit rng, names, 50) + [one_of(edit rng, names)],
+      times: 1 + rng.below(2),
+    }
+
+    exams.push(Exam {
+      name,
+      sittings: some_of(edit rng, dates, 25),
+      prerequisites: some_of(edit rng, names[..at], 50),
+      attempt_limit: if rng.below(2) == 0 { none } else { 1 + rng.below(4) },
+      valid_months: if rng.below(4) == 0 { none } else { 1 + rng.below(8) },
+      wait_days: one_of(edit rng, [0, 1, 30, 31, 61]),
+      near_miss: if rng.below(3) == 0 { none } else { near_miss },
+    })
+  }
+
+  Programme("Nurse", some_of(edit rng, names[..2], 60) + [names[2]], exams)
+}
+
+// Returns an entry for each sitting, and a few exemptions, in the order in which they take effect.
+// The rules may refuse any of them.
+pub fn draw_entries(edit rng: Rng, rules: Programme) -> List<Entry> {
+  outcomes: List<Outcome> = [
+    :passed,
+    :passed,
+    :failed(none),
+    :failed(2),
+    :failed(2),
+    :failed(3),
+    :absent,
+    :excused,
+  ]
+  var entries = List<Entry>()
+  for date in dates {
+    var sat = List<Entry>()
+    for name, exam in rules.exams {
+      if exam.sittings.has(date) {
+        sat.push(Entry { date, exam: name, outcome: one_of(edit rng, outcomes) })
+      }
+
+      if rng.below(60) == 0 {
+        until: Date? = if rng.below(4) == 0 { none } else { one_of(edit rng, dates) }
+        entries.push(Entry { date, exam: name, outcome: :exempt(until) })
+      }
+    }
+
+    entries.append(sat.sorted_by(entry => entry.outcome != :passed))
+  }
+
+  entries
+}
