@@ -1,6 +1,7 @@
 // Helpers that the tests share.
 import time { Date }
-import ./standing { Entry, Outcome }
+import ./programme { Exam, Programme }
+import ./standing { Entry, Outcome, Standing }
 
 pub fn day(text: Str) -> Date { Date.parse(text) else panic("a test has a mistyped date") }
 
@@ -8,4 +9,24 @@ pub fn days(texts: Str) -> List<Date> { texts.words().map(word => day(word)) }
 
 pub fn entry(date: Str, exam: Str, outcome: Outcome) -> Entry {
   Entry { date: day(date), exam, outcome }
+}
+
+// Nursing needs a language pass, which lasts two years. The qualification needs both.
+pub const language = Exam {
+  name: "language",
+  sittings: days("2025-07-06 2027-07-04 2027-12-05 2028-07-02 2028-12-03"),
+  valid_months: 24,
+  attempt_limit: 3,
+}
+
+pub const nursing = Exam {
+  name: "nursing",
+  sittings: days("2027-02-14 2028-02-13 2029-02-18"),
+  prerequisites: ["language"],
+}
+
+// Returns a standing on 2027-01-08, in a programme that requires all of these exams.
+pub fn candidate(exams: [Exam], stay_ends: Str, history: [Entry] = []) -> Standing {
+  rules = Programme("Nurse", exams.map(exam => exam.name), exams)
+  Standing(Frozen.of(rules), day(stay_ends), history, day("2027-01-08"))
 }

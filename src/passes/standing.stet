@@ -104,11 +104,16 @@ pub fn Standing.meets_prerequisite(self, prerequisite: Str, sitting: Date) -> Bo
   @progress(prerequisite).pass is some(pass) and pass.since < sitting <= pass.until
 }
 
+pub fn Standing.has_attempt_left(self, exam: Exam) -> Bool {
+  limit = exam.attempt_limit else return true
+  @progress(exam.name).attempts < limit
+}
+
 // Says why she may not sit an exam on a day, whatever passes she holds by then.
 pub fn Standing.bar(self, exam: Exam, date: Date) -> Refusal? {
   progress = @progress(exam.name)
   if progress.last_sitting == date { return :already_recorded }
-  if exam.attempt_limit is some(limit) and progress.attempts >= limit { return :no_attempts_left }
+  if not @has_attempt_left(exam) { return :no_attempts_left }
   if date > @stay_ends { return :stay_ended(@stay_ends) }
   if progress.last_failure is some(failed) and time.days_between(failed, date) < exam.wait_days {
     return :waiting(failed)

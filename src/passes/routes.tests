@@ -1,0 +1,51 @@
+import ./samples { candidate, day, days, entry, language, nursing }
+
+fn listed(route: Route) -> Text {
+  route.sittings.map((name, date) => "{name} {date}").sorted().join(", ")
+}
+
+// This is valid until 2027-07-05.
+const language_pass = entry("2025-07-06", "language", :passed)
+
+test "a route takes the stages in order" {
+  standing = candidate([language, nursing], "2029-12-31")
+  expect listed(earliest(standing)) == "language 2027-07-04, nursing 2028-02-13"
+}
+
+test "a route has a retake only once a pass would have expired" {
+  standing = candidate([language, nursing], "2029-12-31", [language_pass])
+  route = earliest(standing)
+  expect listed(route) == "nursing 2027-02-14"
+  expect listed(route.after_missing("nursing")) == "language 2027-07-04, nursing 2028-02-13"
+}
+
+test "a route skips a sitting whose pass would expire too soon" {
+  standing = candidate([Exam { ..language, valid_months: 3 }, nursing], "2029-12-31")
+  expect listed(earliest(standing)) == "language 2027-12-05, nursing 2028-02-13"
+}
+
+test "what stands in the way is named" {
+  short_stay = candidate([language, nursing], "2028-02-12")
+  expect earliest(short_stay) fails :stay_ends("nursing")
+
+  few_dates = candidate([language, Exam { ..nursing, sittings: days("2027-02-14") }], "2029-12-31")
+  expect earliest(few_dates) fails :no_sitting_listed("nursing")
+
+  one_try =
+    candidate([Exam { ..language, attempt_limit: 1 }, nursing], "2029-12-31", [language_pass])
+  expect earliest(one_try).after_missing("nursing") fails :no_attempts_left("language")
+}
+
+test "a sitting today is no reason to retake a prerequisite that was gained today" {
+  today = Exam { ..nursing, sittings: days("2027-01-08 2027-02-14") }
+  standing =
+    candidate([language, today], "2029-12-31", [entry("2027-01-08", "language", :exempt(none))])
+  expect listed(earliest(standing)) == "nursing 2027-02-14"
+}
+
+test "she isn't written off if passing an exam twice would do" {
+  practical = Exam { name: "practical", sittings: days("2029-03-01"), prerequisites: ["nursing"] }
+  first_only = Exam { ..nursing, sittings: days("2028-02-13") }
+  standing = candidate([Exam { ..language, valid_months: 12 }, first_only, practical], "2029-12-31")
+  expect earliest(standing) fails :needs_repeats
+}
