@@ -37,11 +37,11 @@ pub fn earliest(standing: Standing) -> Route {
 }
 
 // Returns the earliest route that's left if she lets this one's sitting of `exam` go by.
-pub fn Route.after_missing(self, exam: Str) -> Route {
+pub fn Route.after_missing(take self, exam: Str) -> Route {
   require @sittings.has(exam)
 
   missed = @sittings[exam]
-  var later = copy self
+  var later = self
   later.calendar[exam].retain(date => date > missed)
   {
     later.choose(exam, date => date > missed)

@@ -1,0 +1,166 @@
+import random { Rng }
+import ./samples { candidate, day, days, entry, language, nursing }
+import ./standing { Entry }
+import ./worlds
+
+fn chance(date: Str, exam: Str, loss: Loss) -> LastChance {
+  LastChance { date: day(date), exam, loss }
+}
+
+// This is valid until 2027-07-05.
+const language_pass = entry("2025-07-06", "language", :passed)
+
+test "there's one last chance before a pass expires, and another before the stay ends" {
+  expect of(candidate([language, nursing], "2028-06-14", [language_pass])) == Outlook {
+    prospect: :on_course([Stage { exam: "nursing", sittings: days("2027-02-14 2028-02-13") }]),
+    last_chances: [
+      chance("2027-02-14", "nursing", :passes_expire(["language"])),
+      chance("2028-02-13", "nursing", :blocked(:stay_ends("nursing"))),
+    ],
+  }
+}
+
+test "an early stage's last chance leaves time for the later ones" {
+  // The language exam on 2028-07-02 is within her stay, but no nursing exam after it is.
+  expect of(candidate([language, nursing], "2028-12-31")).last_chances == [
+    chance("2027-12-05", "language", :blocked(:stay_ends("nursing"))),
+    chance("2028-02-13", "nursing", :blocked(:stay_ends("nursing"))),
+  ]
+}
+
+test "with no route, she's still told of the expiries that she's up against" {
+  unscheduled = Exam { name: "practical", sittings: [] }
+  expect of(candidate([language, nursing, unscheduled], "2028-06-14", [language_pass])) == Outlook {
+    prospect: :off_course(:no_sitting_listed("practical")),
+    last_chances: [chance("2027-02-14", "nursing", :passes_expire(["language"]))],
+  }
+
+  expect of(candidate([language, nursing], "2027-12-31")).last_chances
+    == [chance("2027-12-05", "language", :blocked(:stay_ends("language")))]
+}
+
+test "a qualified nurse has no last chances" {
+  history = [entry("2027-01-08", "language", :exempt(day("2027-01-08")))]
+  expect of(candidate([language], "2028-06-14", history))
+    == Outlook { prospect: :qualified(day("2027-01-08")) }
+}
+
+type Plan = Map<Text, Date>
+
+data World { standing: Standing, first_stay_ends: Date, history: List<Entry> }
+
+fn draw_world(edit rng: Rng) -> World {
+  rules = Frozen.of(worlds.draw_programme(edit rng))
+  today = worlds.one_of(edit rng, worlds.dates[..14])
+  first_stay_ends = worlds.one_of(edit rng, worlds.dates[12..])
+  var history = List<Entry>()
+  for drawn in worlds.draw_entries(edit rng, rules) {
+    if drawn.date > today or rng.below(4) == 0 { continue }
+    _ = Standing(rules, first_stay_ends, history + [drawn], today) catch _ { continue }
+    history.push(drawn)
+  }
+
+  World { standing: Standing(rules, first_stay_ends, history, today), first_stay_ends, history }
+}
+
+// Says whether the rules accept these passes, and award the qualification at the last of them.
+fn World.qualifies_by(self, plan: Plan) -> Bool {
+  end = plan.values().max() else return false
+  passes = plan.map((exam, date) => Entry { date, exam, outcome: :passed })
+  outcome = Standing(@standing.programme, @first_stay_ends, @history + passes, end) catch _ {
+    return false
+  }
+
+  outcome.awarded == end
+}
+
+// Tries each way to pick at most one future sitting of each exam.
+fn World.every_route(self) -> List<Plan> {
+  var plans: List<Plan> = [Plan()]
+  for name, exam in @standing.programme.exams {
+    for plan in copy plans {
+      for date in exam.sittings.filter(date => date >= @standing.today) {
+        var longer = copy plan
+        longer[name] = date
+        plans.push(longer)
+      }
+    }
+  }
+
+  plans.filter(plan => @qualifies_by(plan))
+}
+
+// The last chances in one exam, as (date, passes lost), where none means that no route is left.
+fn World.chances_among(self, plans: [Plan], exam: Str) -> List<(Date, List<Text>?)> {
+  held =
+    @standing.programme.exams.keys().filter(name => @standing.has_valid_pass(name, @standing.today))
+  dates = Set.of(plans.map(plan => plan[exam])).keys().sorted()
+  var chances = List<(Date, List<Text>?)>()
+  for date in dates {
+    lost = held.filter(name => {
+      plans.any(plan => plan[exam] == date and not plan.has(name))
+        and not plans.any(plan => plan[exam] > date and not plan.has(name))
+    })
+
+    if dates.last() == date {
+      chances.push((date, none))
+    } else if not lost.is_empty() {
+      chances.push((date, lost))
+    }
+  }
+
+  chances
+}
+
+fn check_against_every_route(world: World) {
+  found = of(world.standing)
+  if found.prospect is :qualified(_) { return }
+
+  plans = world.every_route()
+  :on_course(stages) = found.prospect else {
+    expect plans.is_empty()
+    return
+  }
+
+  expect stages.map(stage => stage.exam)
+    == world.standing.programme.exams.keys().filter(name => plans.all(plan => plan.has(name)))
+  expect world.qualifies_by(Map.of(stages, stage => (stage.exam, stage.sittings[0])))
+  for stage in stages {
+    expect stage.sittings == Set.of(plans.map(plan => plan[stage.exam])).keys().sorted()
+
+    var chances = List<(Date, List<Text>?)>()
+    for last in found.last_chances.filter(last => last.exam == stage.exam) {
+      chances.push((last.date, if last.loss is :passes_expire(names) { names } else { none }))
+    }
+
+    expect chances == world.chances_among(plans, stage.exam)
+  }
+}
+
+test "the outlook agrees with a trial of every route" (seed: u64) {
+  var rng = random.new(seed)
+
+  // Only about one world in twenty has a pass that she could lose.
+  for _ in 0..5 { check_against_every_route(draw_world(edit rng)) }
+}
+
+test "a nurse who'd qualify by passing every sitting is never told that she can't" (seed: u64) {
+  var rng = random.new(seed)
+  for _ in 0..5 {
+    world = draw_world(edit rng)
+    :off_course(obstacle) = of(world.standing).prospect else continue
+    rules = world.standing.programme
+    var history = copy world.history
+    for date in worlds.dates.filter(date => date >= world.standing.today) {
+      for exam, _ in rules.exams {
+        pass = Entry { date, exam, outcome: :passed }
+        outcome = Standing(rules, world.first_stay_ends, history + [pass], date) catch _ {
+          continue
+        }
+
+        expect outcome.awarded is none or obstacle == :needs_repeats
+        history.push(pass)
+      }
+    }
+  }
+}
