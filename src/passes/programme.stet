@@ -1,4 +1,5 @@
 // The coordinator's rules: the exams, when they're held, and which of them make the qualification.
+import json { Json }
 import time { Date }
 import ./periods { Months }
 
@@ -23,6 +24,8 @@ pub data Exam {
   wait_days: Days = 0,           // From a failure to the first day on which she may sit again.
   near_miss: NearMiss? = none,
 }
+
+pub Exam is Json
 
 // Rules that have been checked. The exams keep the coordinator's order, in which each comes after
 // its prerequisites, and their sittings are in order of date.

@@ -1,0 +1,93 @@
+// Reads the coordinator's three files. Each reader fails with an Invalid that says what to mend.
+import csv
+import json { Json }
+import time { Date }
+import ./passes/programme { Exam, Positive, Programme }
+import ./passes/standing { Entry, Outcome }
+
+pub data Invalid { message: Text }
+pub data Candidate { name: Text, stay_ends: Date, history: List<Entry> = [] }
+
+data ProgrammeFile { qualification: Text, required: List<Text>, exams: List<Exam> }
+ProgrammeFile is Json
+
+data CandidateRow { candidate: Text, stay_ends: Date }
+CandidateRow is csv.Csv
+
+type ResultWord = passed | failed | absent | excused | exempt
+
+// The file has to have every column, or a misspelled heading would lose extensions and expiries.
+data ResultRow {
+  candidate: Text,
+  date: Date,
+  exam: Text,
+  result: ResultWord,
+  missed_by: Positive?,
+  until: Date?,
+}
+
+ResultRow is csv.Csv
+
+pub fn read_programme(text: Str) -> Programme {
+  // It's read strictly, since a misspelled rule would otherwise be no rule.
+  file = json.decode_strict<ProgrammeFile>(text) catch e { fail Invalid { message: "{e}" } }
+  Programme(file.qualification, file.required, file.exams) catch e {
+    fail Invalid { message: "{e}" }
+  }
+}
+
+// Returns the candidates by name, in the file's order, with empty histories.
+pub fn read_candidates(text: Str) -> Map<Text, Candidate> {
+  var candidates = Map<Text, Candidate>()
+  for (line, row) in rows<CandidateRow>(text) {
+    name = row.candidate
+    if name.is_empty() { fail on_line(line, "the candidate has no name") }
+    if candidates.has(name) { fail on_line(line, "{name} is listed twice") }
+    candidates[name] = Candidate { name, stay_ends: row.stay_ends }
+  }
+
+  candidates
+}
+
+pub fn add_results(edit candidates: Map<Text, Candidate>, text: Str) {
+  for (line, row) in rows<ResultRow>(text) {
+    edit candidate =
+      candidates.get(row.candidate) else fail on_line(line, "no candidate is named {row.candidate}")
+    candidate.history.push(Entry { date: row.date, exam: row.exam, outcome: outcome(row, line) })
+  }
+}
+
+fn outcome(row: ResultRow, line: Int) -> Outcome {
+  if row.missed_by is not none and row.result != :failed {
+    fail on_line(line, "missed_by is only for a failure")
+  }
+
+  if row.until is not none and row.result != :exempt {
+    fail on_line(line, "until is only for an exemption")
+  }
+
+  match row.result {
+    :passed => :passed
+    :failed => :failed(row.missed_by)
+    :absent => :absent
+    :excused => :excused
+    :exempt => :exempt(row.until)
+  }
+}
+
+// Returns each row with the number of its line.
+fn rows<T: csv.Csv + Owned>(text: Str) -> List<(Int, T)> {
+  var found = List<(Int, T)>()
+  {
+    var reader = csv.named_reader(text, ',')
+    while reader.next() {
+      found.push((reader.line, reader.decode<T>(csv.RecordOptions { trim_cells: true })))
+    }
+  } catch e {
+    fail Invalid { message: "{e}" }
+  }
+
+  found
+}
+
+fn on_line(line: Int, problem: Str) -> Invalid { Invalid { message: "line {line}: {problem}" } }

@@ -1,0 +1,80 @@
+import ./passes/samples { day, entry }
+
+fn programme_with(rule: Str) -> Programme {
+  read_programme(
+    `{"qualification": "Nurse", "required": ["N3"], "exams": [{"name": "N3", "sittings": ["2027-07-04"], `
+      + rule
+      + "}]}"
+  )
+}
+
+fn history(lines: Str, heading: Str = "candidate,date,exam,result,missed_by,until") -> List<Entry> {
+  var candidates = read_candidates("candidate,stay_ends\nAna,2028-06-14\n")
+  add_results(edit candidates, "{heading}\n{lines}")
+  candidates["Ana"].history
+}
+
+test "a programme is read" {
+  expect programme_with(`"valid_months": 24`).exams["N3"]
+    == Exam { name: "N3", sittings: [day("2027-07-04")], valid_months: 24 }
+}
+
+test "a misspelled or impossible rule is refused" {
+  rule = each(
+    `"valid_month": 24`,
+    `"valid_months": 0`,
+    `"attempt_limit": 0`,
+    `"wait_days": -1`,
+    `"prerequisites": ["N4"]`,
+  )
+  expect programme_with(rule) fails Invalid { .. }
+}
+
+test "each kind of result is read" {
+  lines = """
+    Ana,2026-01-01,N3,passed,,
+    Ana, 2026-01-02, N3, failed, 4,
+    Ana,2026-01-03,N3,absent,,
+    Ana,2026-01-04,N3,excused,,
+    Ana,2026-01-05,N3,exempt,,2027-01-01
+    """
+  expect history(lines) == [
+    entry("2026-01-01", "N3", :passed),
+    entry("2026-01-02", "N3", :failed(4)),
+    entry("2026-01-03", "N3", :absent),
+    entry("2026-01-04", "N3", :excused),
+    entry("2026-01-05", "N3", :exempt(day("2027-01-01"))),
+  ]
+}
+
+test "a result that can't be understood is refused" {
+  expect history("Bea,2026-01-01,N3,passed,,") fails Invalid {
+    message: "line 2: no candidate is named Bea",
+  }
+
+  expect history("Ana,2026-01-01,N3,passed,3,") fails Invalid {
+    message: "line 2: missed_by is only for a failure",
+  }
+
+  expect history("Ana,2026-01-01,N3,passed,,2027-01-01") fails Invalid {
+    message: "line 2: until is only for an exemption",
+  }
+
+  expect history(
+    each("Ana,2026-02-30,N3,passed,,", "Ana,2026-01-01,N3,won,,", "Ana,2026-01-01,N3,failed,0,")
+  ) fails Invalid { .. }
+  expect history(
+    "Ana,2026-01-01,N3,failed,3,",
+    "candidate,date,exam,result,missed by,until",
+  ) fails Invalid { .. }
+}
+
+test "each candidate needs a name of her own" {
+  expect read_candidates("candidate,stay_ends\nAna,2028-06-14\nAna,2029-06-14\n") fails Invalid {
+    message: "line 3: Ana is listed twice",
+  }
+
+  expect read_candidates("candidate,stay_ends\n,2028-06-14\n") fails Invalid {
+    message: "line 2: the candidate has no name",
+  }
+}
