@@ -1,0 +1,85 @@
+import tasks
+import server/scenarios { CommandResult, run_command, write_file }
+
+const demo_programme: [u8] = embed "../demo/programme.json"
+const demo_candidates: [u8] = embed "../demo/candidates.csv"
+const demo_results: [u8] = embed "../demo/results.csv"
+
+fn with_demo(scene: fn()) {
+  scenarios.run(
+    main,
+    autostart: false,
+    files: [("p", demo_programme), ("c", demo_candidates), ("r", demo_results)],
+    scene,
+  )
+}
+
+const heading = "candidate,date,exam,result,missed_by,until\n"
+
+test "one candidate's report" with scenarios {
+  expected = """
+    Maria Santos, on 2027-01-08
+    The stay ends on 2028-06-14.
+      Exam     Pass                      Attempts  May sit next
+      JLPT N5  valid for good            1         2027-07-04 (voluntary)
+      JLPT N3  valid through 2027-07-05  2         2027-07-04 (voluntary)
+      Nursing  none                      0 of 3    2027-02-14
+    Still to pass for Registered Nurse, with the sittings that are in time:
+      Nursing  2027-02-14, 2028-02-13
+    Last chances:
+      2027-02-14  Nursing  after this, the JLPT N3 pass ends on 2027-07-05
+      2028-02-13  Nursing  after this, the stay ends on 2028-06-14, too soon for Nursing
+    """
+  with_demo(() => {
+    expect run_command(`p c r --on 2027-01-08 --only "Maria Santos"`)
+      == CommandResult { stdout: "{expected}\n" }
+  })
+}
+
+test "everyone is reported on" with scenarios {
+  with_demo(() => {
+    output = run_command("p c r --on 2027-01-08").stdout
+    expect output.count(", on 2027-01-08\n") == 5
+    expect output.contains(
+      "\n\nJoy Reyes, on 2027-01-08\nThe stay ends on 2028-06-14, extended from 2027-06-14.\n"
+    )
+    expect output.contains("\nRegistered Nurse was awarded on 2026-02-15.\n")
+    expect output.ends_with(
+      "\nNo route to Registered Nurse was found: the stay ends on 2027-12-14, too soon for Nursing.\n"
+    )
+  })
+}
+
+test "the day is Japan's, unless one is given" with scenarios {
+  with_demo(() => {
+    // This is 16:00 in UTC, and 01:00 the next morning in Japan.
+    evening = time.date(Clock.now()).start_of_day() + 40h
+    _ = tasks.sleep(evening - Clock.now())
+    expect run_command("p c r").stdout.starts_with("Maria Santos, on {time.date(evening + 24h)}\n")
+  })
+}
+
+test "a history that breaks the rules holds up only its own report" with scenarios {
+  with_demo(() => {
+    write_file("r", heading + "Joy Reyes,2026-02-15,Nursing,passed,,\n")
+    result = run_command("p c r --on 2027-01-08")
+    expect result.exit_code == 1
+    expect result.stderr
+      == "exam-passes: Joy Reyes: Nursing on 2026-02-15: it needs a valid pass in JLPT N3 from an earlier day\n"
+    expect result.stdout.count(", on 2027-01-08\n") == 4 and not result.stdout.contains("Joy")
+  })
+}
+
+fn refused(message: Str) -> CommandResult {
+  CommandResult { exit_code: 2, stderr: "exam-passes: {message}\n" }
+}
+
+test "input that can't be used stops the run" with scenarios {
+  with_demo(() => {
+    expect run_command("p c x") == refused("x: no such file or folder")
+    expect run_command("p c r --only Peña") == refused("no candidate is named Peña")
+    write_file("r", heading + "Bea,2026-02-15,Nursing,passed,,\n")
+    expect run_command("p c r") == refused("r: line 2: no candidate is named Bea")
+    expect run_command("p c").exit_code == 2
+  })
+}

@@ -1,0 +1,36 @@
+import ./passes/samples { candidate, day, days, entry, language, nursing }
+import ./passes/standing { Entry }
+
+fn page_for(exams: [Exam], stay_ends: Str, history: [Entry] = [], name: Str = "Ana") -> Text {
+  page(
+    Candidate { name, stay_ends: day(stay_ends), history: copy history },
+    candidate(exams, stay_ends, history),
+  )
+}
+
+const language_pass = entry("2025-07-06", "language", :passed)
+
+test "a pass that can't be earned again is named with its last day" {
+  text = page_for([Exam { ..language, attempt_limit: 1 }, nursing], "2029-12-31", [language_pass])
+  expect text.contains("1 of 1    no attempts left\n")
+  expect text.ends_with(
+    "  2027-02-14  nursing  after this, the language pass ends on 2027-07-05, and no attempts at language are left\n"
+  )
+}
+
+test "a wait is given as the reason only if nothing else is in the way" {
+  slow = Exam { ..language, sittings: days("2026-12-06 2027-07-04 2027-12-05"), wait_days: 365 }
+  failure = [entry("2026-12-06", "language", :failed(none))]
+  expect page_for([slow], "2027-12-31", failure).contains("waiting after 2026-12-06")
+  expect page_for([slow], "2027-10-31", failure).contains("nothing within the stay")
+}
+
+test "results after today are pointed out" {
+  expect page_for([language], "2027-12-31", [entry("2027-07-04", "language", :passed)])
+    .contains("\nNot counted yet: 1 later result.\n")
+}
+
+test "a name can't send commands to the terminal" {
+  expect page_for([language], "2027-12-31", name: "Peña\u{1b}[2J")
+    .starts_with("Peña\u{fffd}[2J, on")
+}
