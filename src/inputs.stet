@@ -77,9 +77,11 @@ fn outcome(row: ResultRow, line: Int) -> Outcome {
 
 // Returns each row with the number of its line.
 fn rows<T: csv.Csv + Owned>(text: Str) -> List<(Int, T)> {
+  var reader = csv.named_reader(text, ',') catch e { fail Invalid { message: "{e}" } }
+  require_columns(reader.names, csv.column_names<T>())
+
   var found = List<(Int, T)>()
   {
-    var reader = csv.named_reader(text, ',')
     while reader.next() {
       found.push((reader.line, reader.decode<T>(csv.RecordOptions { trim_cells: true })))
     }
@@ -88,6 +90,14 @@ fn rows<T: csv.Csv + Owned>(text: Str) -> List<(Int, T)> {
   }
 
   found
+}
+
+// Decoding a row checks this too, but a file that's empty, or has one result and no heading, has no
+// rows. It would pass for a file in which nobody has sat anything.
+fn require_columns(heading: [Text], columns: [Text]) {
+  if not columns.all(column => heading.any(name => name.trim() == column)) {
+    fail Invalid { message: "the first line has to name the columns {columns.join(", ")}" }
+  }
 }
 
 fn on_line(line: Int, problem: Str) -> Invalid { Invalid { message: "line {line}: {problem}" } }

@@ -78,3 +78,11 @@ test "each candidate needs a name of her own" {
     message: "line 2: the candidate has no name",
   }
 }
+
+test "a file with no heading is refused" {
+  expect history("", each("", "Ana,2026-01-01,N3,passed,,")) fails Invalid {
+    message: "the first line has to name the columns candidate, date, exam, result, missed_by, until",
+  }
+
+  expect history("", "candidate, date, exam, result, missed_by, until, notes").is_empty()
+}
