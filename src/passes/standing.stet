@@ -32,6 +32,12 @@ pub type Standing {
   pub readonly awarded: Date? = none,
   by_exam: Map<Text, Progress> = Map(),
 }
+  // However her history went, she has never used more attempts than an exam allows.
+  claim every name, progress in @by_exam {
+    if @programme.exams.get(name) is some(exam) and exam.attempt_limit is some(limit) {
+      progress.attempts <= limit
+    }
+  }
 
 pub type Refusal =
   | unknown_exam
@@ -192,9 +198,21 @@ fn Standing.record(edit self, entry: Entry) {
     }
   }
 
-  // A sitting counts only if she was allowed to take it.
-  claim if succeeds and is_attempt(entry.outcome) {
-    @programme.exams.get(entry.exam) is some(exam) and (old self).may_sit(exam, entry.date)
+  // A sitting counts exactly when she was allowed to take it.
+  claim if is_attempt(entry.outcome) {
+    succeeds
+      == (@programme.exams.get(entry.exam) is some(exam) and (old self).may_sit(exam, entry.date))
+  }
+
+  // A failure starts a wait, and nothing else starts or ends one.
+  claim if succeeds {
+    every name: Text {
+      if name == entry.exam and entry.outcome is :failed(_) {
+        @progress(name).last_failure == entry.date
+      } else {
+        @progress(name).last_failure == (old self).progress(name).last_failure
+      }
+    }
   }
 
   // The stay never gets shorter, and only a near miss makes it longer.
@@ -289,10 +307,11 @@ spec fn Standing.may_sit(self, exam: Exam, date: Date) -> Bool {
     }
 }
 
-// An extension on `date` leaves the attempts alone, and can only lengthen a pass that's still
+// An extension on `date` leaves attempts and waits alone, and can only lengthen a pass that's still
 // valid.
 spec fn is_kept(before: Progress, after: Progress, date: Date) -> Bool {
   after.attempts == before.attempts
+    and after.last_failure == before.last_failure
     and if before.pass is some(held) and held.until >= date {
       after.pass is some(kept) and kept.since == held.since and kept.until >= held.until
     } else {
