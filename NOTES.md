@@ -25,3 +25,24 @@ SPEC.md is a brief, so these were decided here. The owner may want them otherwis
 5. A near miss earns the extension that was promised, and nothing else earns one. It never brings
    back a pass that has expired.
 6. A nurse who passes at the sitting called her last chance is still in time.
+
+## Other rules that a user would notice
+- A route has at most one more pass in each exam. If a pass is so short-lived that she'd have to gain
+  it twice more, the report says so, and gives no dates for that. It doesn't check that she has the
+  attempts for it.
+- With no route, the last chances are the open sittings after which her stay, or a pass that she
+  needs, ends before the exam is next listed. They don't allow time for later stages.
+- A past sitting with no entry counts as one that she didn't enter, even if its result is awaited. A
+  sitting today is open until it has an entry.
+- Different exams may be sat on the same day. That day's exemptions count first, then its passes,
+  and then its failures.
+- A failed voluntary retake uses an attempt and starts the wait. A passed one renews the pass, unless
+  the one that she holds lasts longer.
+- A near miss extends an exemption as it does a pass. A failure with no `missed_by` is no near miss.
+- An excused absence is accepted for any listed sitting, even one that she couldn't have entered.
+- A pass that she gained stands when its prerequisite later expires.
+- A period in months ends the day before the same date in its last month, or at the end of that month
+  if it has no such date.
+- Results dated after the day of the report are neither counted nor checked. The report says how many
+  there are.
+- Names of candidates and exams have to match exactly, apart from spaces around a CSV cell.
