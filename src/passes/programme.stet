@@ -100,5 +100,12 @@ fn ordered_sittings(exam: Exam) -> List<Date> {
 
 // Returns the last day on which a pass from a sitting on `date` is valid.
 pub fn Exam.pass_valid_until(self, date: Date) -> Date {
+  claim never panics
+  claim result >= date
+  claim if @valid_months is some(months) { result == periods.last_day(date, months) }
+  claim if @valid_months is none {
+    every later: Date { later <= result }
+  }
+
   if @valid_months is some(months) { periods.last_day(date, months) } else { periods.for_good }
 }

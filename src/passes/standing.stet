@@ -80,11 +80,24 @@ pub fn Standing.new(
   today: Date,
 ) -> Standing {
   var standing = Standing { programme, today, stay_ends }
-  for entry in history.filter(entry => entry.date <= today).sorted_by(entry => order(entry)) {
+  entries = in_order(history, today)
+  for at, entry in entries {
+    invariant at == entries.size or standing.has_no_pass_after(entries[at].date)
+
     standing.record(entry) catch reason { fail RefusedEntry { entry, reason } }
   }
 
   standing
+}
+
+// Returns the entries through `today`, in the order in which they take effect.
+fn in_order(history: [Entry], today: Date) -> List<Entry> {
+  claim is_permutation(result, history.filter(entry => entry.date <= today))
+  claim every at in 0..result.size {
+    every earlier in 0..at { result[earlier].date <= result[at].date }
+  }
+
+  history.filter(entry => entry.date <= today).sorted_by(entry => order(entry))
 }
 
 // Entries of one day are put in a fixed order, so that the order of the history never matters.
@@ -167,6 +180,8 @@ fn Standing.entry_refusal(self, exam: Exam, entry: Entry) -> Refusal? {
 
 // Entries have to come in order of date.
 fn Standing.record(edit self, entry: Entry) {
+  proved require @has_no_pass_after(entry.date)
+  claim @has_no_pass_after(entry.date)
   claim if fails { identical(self, old self) }
 
   // She's qualified exactly when all her required passes are valid on one day, and stays so.
@@ -195,6 +210,36 @@ fn Standing.record(edit self, entry: Entry) {
   claim every name: Text {
     if not (old self).has_valid_pass(name, entry.date) and @has_valid_pass(name, entry.date) {
       name == entry.exam and entry.outcome is :passed | :exempt(_)
+    }
+  }
+
+  // A pass or an exemption is valid from its day, for its whole term.
+  claim if succeeds and @programme.exams.get(entry.exam) is some(exam) {
+    if term_end(exam, entry) is some(end) {
+      @progress(entry.exam).pass is some(pass) and pass.since <= entry.date <= end <= pass.until
+    }
+  }
+
+  // An excused absence needs only a listed sitting with no entry, and an exemption only a term.
+  claim if entry.outcome is :excused {
+    succeeds
+      == (@programme.exams.get(entry.exam) is some(exam)
+        and exam.sittings.has(entry.date)
+        and (old self).progress(entry.exam).last_sitting != entry.date)
+  }
+
+  claim if entry.outcome is :exempt(until) {
+    succeeds == (@programme.exams.has(entry.exam) and entry.date <= (until else entry.date))
+  }
+
+  // A result or an absence marks its sitting as recorded, and an exemption marks none.
+  claim if succeeds {
+    every name: Text {
+      if name == entry.exam and entry.outcome is not :exempt(_) {
+        @progress(name).last_sitting == entry.date
+      } else {
+        @progress(name).last_sitting == (old self).progress(name).last_sitting
+      }
     }
   }
 
@@ -283,6 +328,21 @@ fn Progress.with_pass(self, gained: Pass) -> Progress {
 
 spec fn is_attempt(outcome: Outcome) -> Bool { outcome is :passed | :failed(_) | :absent }
 
+// The last day of the pass that an entry gives, if it gives one.
+spec fn term_end(exam: Exam, entry: Entry) -> Date? {
+  match entry.outcome {
+    :passed => exam.pass_valid_until(entry.date)
+    :exempt(until) => until else periods.for_good
+    :failed(_) | :absent | :excused => none
+  }
+}
+
+spec fn Standing.has_no_pass_after(self, date: Date) -> Bool {
+  every name: Text {
+    if @progress(name).pass is some(pass) { pass.since <= date }
+  }
+}
+
 spec fn Standing.holds_all_on(self, date: Date) -> Bool {
   every name in @programme.required {
     @by_exam.get(name) is some(progress)
@@ -312,6 +372,7 @@ spec fn Standing.may_sit(self, exam: Exam, date: Date) -> Bool {
 spec fn is_kept(before: Progress, after: Progress, date: Date) -> Bool {
   after.attempts == before.attempts
     and after.last_failure == before.last_failure
+    and after.last_sitting == before.last_sitting
     and if before.pass is some(held) and held.until >= date {
       after.pass is some(kept) and kept.since == held.since and kept.until >= held.until
     } else {
