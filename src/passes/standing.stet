@@ -270,6 +270,30 @@ fn Standing.record(edit self, entry: Entry) {
       and rule.extends_stay
   }
 
+  // A near miss earns exactly the extension that was promised, and nothing else earns one.
+  spec due = (old self).extension_due(entry)
+
+  claim if succeeds { @stay_ends == stay_after(old @stay_ends, due) }
+  claim if succeeds {
+    every name: Text {
+      @progress(name).extensions
+        == (old self).progress(name).extensions
+          + if name == entry.exam and due is not none { 1 } else { 0 }
+    }
+  }
+
+  // Only that extension, or the term of a new pass, makes a pass last longer.
+  claim if succeeds and @programme.exams.get(entry.exam) is some(exam) {
+    every name: Text {
+      held = (old self).progress(name).pass
+      if name == entry.exam and term_end(exam, entry) is some(end) {
+        @progress(name).pass?.until == max(end, held?.until else end)
+      } else {
+        @progress(name).pass == pass_after(held, name, entry.date, due)
+      }
+    }
+  }
+
   exam = @programme.exams.get(entry.exam) else fail Refusal.unknown_exam
   if @entry_refusal(exam, entry) is some(reason) { fail reason }
 
@@ -290,14 +314,21 @@ fn Standing.extension_earned(self, exam: Exam, entry: Entry) -> NearMiss? {
 }
 
 fn Standing.extend(edit self, rule: NearMiss, entry: Entry) {
+  proved require @by_exam.has(entry.exam)
   claim identical(self, Standing { ..old self, stay_ends: @stay_ends, by_exam: @by_exam })
-  claim @stay_ends >= old @stay_ends, rule.extends_stay or @stay_ends == old @stay_ends
+  claim @stay_ends == stay_after(old @stay_ends, rule)
   claim every name: Text {
-    is_kept((old self).progress(name), @progress(name), entry.date)
+    is_extended((old self).progress(name), @progress(name), name, rule, entry)
   }
 
   if rule.extends_stay { @stay_ends = periods.extended(@stay_ends, rule.months) }
   for name, edit progress in @by_exam {
+    invariant every other: Text {
+      before = (old self).progress(other)
+      now = @by_exam.get(other) else Progress {}
+      if _rest.has(other) { now == before } else { is_extended(before, now, other, rule, entry) }
+    }
+
     if name == entry.exam { progress.extensions += 1 }
     if progress.pass is some(pass) and pass.until >= entry.date and rule.extends_passes.has(name) {
       progress.pass = Pass { ..pass, until: periods.extended(pass.until, rule.months) }
@@ -367,15 +398,52 @@ spec fn Standing.may_sit(self, exam: Exam, date: Date) -> Bool {
     }
 }
 
-// An extension on `date` leaves attempts and waits alone, and can only lengthen a pass that's still
-// valid.
-spec fn is_kept(before: Progress, after: Progress, date: Date) -> Bool {
-  after.attempts == before.attempts
+// The extension that an entry should earn: she narrowly failed an exam in which she had no valid
+// pass, and hasn't yet earned it as often as she can.
+spec fn Standing.extension_due(self, entry: Entry) -> NearMiss? {
+  progress = @progress(entry.exam)
+  if entry.outcome is :failed(some(points))
+      and @programme.exams.get(entry.exam) is some(exam)
+      and exam.near_miss is some(rule)
+      and points <= rule.within_points
+      and progress.extensions < rule.times
+      and not (progress.pass is some(pass) and pass.until >= entry.date) {
+    rule
+  } else {
+    none
+  }
+}
+
+spec fn stay_after(stay_ends: Date, earned: NearMiss?) -> Date {
+  if earned is some(rule) and rule.extends_stay {
+    periods.extended(stay_ends, rule.months)
+  } else {
+    stay_ends
+  }
+}
+
+// An extension on `date` lengthens just the passes that it names, and only if they're still valid.
+spec fn pass_after(held: Pass?, exam: Str, date: Date, earned: NearMiss?) -> Pass? {
+  if earned is some(rule)
+      and rule.extends_passes.has(exam)
+      and held is some(pass)
+      and pass.until >= date {
+    Pass { ..pass, until: periods.extended(pass.until, rule.months) }
+  } else {
+    held
+  }
+}
+
+spec fn is_extended(
+  before: Progress,
+  after: Progress,
+  exam: Str,
+  rule: NearMiss,
+  entry: Entry,
+) -> Bool {
+  after.pass == pass_after(before.pass, exam, entry.date, rule)
+    and after.extensions == before.extensions + (if exam == entry.exam { 1 } else { 0 })
+    and after.attempts == before.attempts
     and after.last_failure == before.last_failure
     and after.last_sitting == before.last_sitting
-    and if before.pass is some(held) and held.until >= date {
-      after.pass is some(kept) and kept.since == held.since and kept.until >= held.until
-    } else {
-      after.pass == before.pass
-    }
 }
