@@ -34,7 +34,15 @@ pub type Programme {
   pub readonly required: List<Text>,
   pub readonly exams: Map<Text, Exam>,
 }
+  claim not @required.is_empty()
   claim every name, exam in @exams { exam.name == name }
+  claim every _, exam in @exams { is_rising(exam.sittings) }
+
+pub spec fn is_rising(dates: [Date]) -> Bool {
+  every at in 0..dates.size {
+    every earlier in 0..at { dates[earlier] < dates[at] }
+  }
+}
 
 pub type InvalidProgramme =
   | nothing_required
@@ -60,6 +68,14 @@ pub InvalidProgramme is Shown {
 
 // Each exam has to be listed after its prerequisites, which also rules out a circle of them.
 pub fn Programme.new(qualification: Str, required: [Text], exams: [Exam]) -> Programme {
+  // The rules that are enforced are the ones that were given.
+  claim if succeeds { result.required == required }
+  claim if succeeds {
+    every exam in exams {
+      result.exams.get(exam.name) is some(kept) and is_same_exam(kept, exam)
+    }
+  }
+
   if required.is_empty() { fail InvalidProgramme.nothing_required }
 
   names = Set.of(exams.map(exam => exam.name))
@@ -88,7 +104,14 @@ fn Exam.named_exams(self) -> List<Text> {
   if @near_miss is some(rule) { @prerequisites + rule.extends_passes } else { @prerequisites }
 }
 
+spec fn is_same_exam(kept: Exam, given: Exam) -> Bool {
+  kept == Exam { ..given, sittings: kept.sittings }
+    and is_permutation(kept.sittings, given.sittings)
+}
+
 fn ordered_sittings(exam: Exam) -> List<Date> {
+  claim if succeeds { is_rising(result) and is_permutation(result, exam.sittings) }
+
   dates = exam.sittings.sorted()
   for at in 1..dates.size {
     // This is more likely to be a mistyped date than a harmless copy.
