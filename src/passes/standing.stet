@@ -38,6 +38,9 @@ pub type Standing {
       progress.attempts <= limit
     }
   }
+  claim every _, progress in @by_exam {
+    if progress.pass is some(pass) { pass.since <= @today }
+  }
 
 pub type Refusal =
   | unknown_exam
@@ -79,10 +82,33 @@ pub fn Standing.new(
   history: [Entry],
   today: Date,
 ) -> Standing {
+  claim if succeeds {
+    identical(result.programme, programme) and result.today == today
+  }
+
+  // Her attempts are her passes, failures and unexcused absences, and nothing else.
+  claim if succeeds {
+    every name: Text {
+      result.progress(name).attempts
+        == attempts_in(history.filter(entry => entry.date <= today), name)
+    }
+  }
+
+  // Whatever else is in her history, each pass or exemption lasts for at least its whole term.
+  claim if succeeds {
+    every entry in history { entry.date > today or result.honours(entry) }
+  }
+
   var standing = Standing { programme, today, stay_ends }
   entries = in_order(history, today)
   for at, entry in entries {
     invariant at == entries.size or standing.has_no_pass_after(entries[at].date)
+    invariant identical(standing.programme, programme) and standing.today == today
+    invariant every name: Text {
+      standing.progress(name).attempts == attempts_in(entries[..at], name)
+    }
+
+    invariant every done in entries[..at] { standing.honours(done) }
 
     standing.record(entry) catch reason { fail RefusedEntry { entry, reason } }
   }
@@ -93,6 +119,7 @@ pub fn Standing.new(
 // Returns the entries through `today`, in the order in which they take effect.
 fn in_order(history: [Entry], today: Date) -> List<Entry> {
   claim is_permutation(result, history.filter(entry => entry.date <= today))
+  claim every entry in result { entry.date <= today }
   claim every at in 0..result.size {
     every earlier in 0..at { result[earlier].date <= result[at].date }
   }
@@ -180,7 +207,7 @@ fn Standing.entry_refusal(self, exam: Exam, entry: Entry) -> Refusal? {
 
 // Entries have to come in order of date.
 fn Standing.record(edit self, entry: Entry) {
-  proved require @has_no_pass_after(entry.date)
+  proved require entry.date <= @today and @has_no_pass_after(entry.date)
   claim @has_no_pass_after(entry.date)
   claim if fails { identical(self, old self) }
 
@@ -365,6 +392,18 @@ spec fn term_end(exam: Exam, entry: Entry) -> Date? {
     :passed => exam.pass_valid_until(entry.date)
     :exempt(until) => until else periods.for_good
     :failed(_) | :absent | :excused => none
+  }
+}
+
+spec fn attempts_in(entries: [Entry], exam: Str) -> Int {
+  entries.count(entry => entry.exam == exam and is_attempt(entry.outcome))
+}
+
+spec fn Standing.honours(self, entry: Entry) -> Bool {
+  if @programme.exams.get(entry.exam) is some(exam) and term_end(exam, entry) is some(end) {
+    @progress(entry.exam).pass is some(pass) and pass.until >= end
+  } else {
+    true
   }
 }
 
