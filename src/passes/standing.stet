@@ -1,5 +1,7 @@
 // Where one candidate stands on a given day. It's always worked out from her whole history, so a
 // correction, such as an absence that's excused afterwards, is just a changed entry.
+part history
+
 import time { Date }
 import ./periods
 import ./programme { Exam, NearMiss, Positive, Programme }
@@ -99,6 +101,9 @@ pub fn Standing.new(
     every entry in history { entry.date > today or result.honours(entry) }
   }
 
+  // Her passes and her stay have exactly the extensions that her near misses earned.
+  claim if succeeds { result.follows_from(stay_ends, in_order(history, today)) }
+
   var standing = Standing { programme, today, stay_ends }
   entries = in_order(history, today)
   for at, entry in entries {
@@ -109,6 +114,7 @@ pub fn Standing.new(
     }
 
     invariant every done in entries[..at] { standing.honours(done) }
+    invariant standing.follows_from(stay_ends, entries[..at])
 
     standing.record(entry) catch reason { fail RefusedEntry { entry, reason } }
   }
@@ -393,10 +399,6 @@ spec fn term_end(exam: Exam, entry: Entry) -> Date? {
     :exempt(until) => until else periods.for_good
     :failed(_) | :absent | :excused => none
   }
-}
-
-spec fn attempts_in(entries: [Entry], exam: Str) -> Int {
-  entries.count(entry => entry.exam == exam and is_attempt(entry.outcome))
 }
 
 spec fn Standing.honours(self, entry: Entry) -> Bool {
