@@ -65,3 +65,63 @@ spec fn Standing.follows_from(self, first_stay: Date, entries: [Entry]) -> Bool 
       and @progress(name).extensions == times_earned(@programme, entries, name)
   }
 }
+
+spec fn through(entries: [Entry], day: Date) -> [Entry] {
+  entries.filter(entry => entry.date <= day)
+}
+
+// Every required exam has a pass from these entries that lasts until `day`.
+spec fn all_last_until(rules: Programme, entries: [Entry], day: Date) -> Bool {
+  every name in rules.required { pass_end(rules, entries, name) is some(end) and day <= end }
+}
+
+spec fn was_complete_on(rules: Programme, entries: [Entry], day: Date) -> Bool {
+  all_last_until(rules, through(entries, day), day)
+}
+
+// `awarded` is the first day on which all her required passes were valid, or none if there's none.
+spec fn is_award_day(rules: Programme, entries: [Entry], awarded: Date?) -> Bool {
+  (if awarded is some(day) { was_complete_on(rules, entries, day) } else { true })
+    and every day: Date {
+      if was_complete_on(rules, entries, day) { awarded is some(first) and first <= day }
+    }
+}
+
+// It's enough to look for the award on the days that have an entry.
+proof fn award_after_entry(rules: Programme, entries: [Entry], at: Int, was: Date?, now: Date?) {
+  require 0 <= at < entries.size
+  require every earlier in entries[..at] { earlier.date <= entries[at].date }
+  require is_award_day(rules, entries[..at], was)
+  require if was is some(day) {
+    now == was and day <= entries[at].date
+  } else if all_last_until(rules, entries[..at + 1], entries[at].date) {
+    now == entries[at].date
+  } else {
+    now is none
+  }
+
+  claim is_award_day(rules, entries[..at + 1], now)
+
+  before = entries[..at]
+  after = entries[..at + 1]
+  date = entries[at].date
+  prove every day: Date {
+    if day < date { through(after, day) == through(before, day) }
+  }
+
+  prove every day: Date {
+    if day >= date { through(after, day) == after }
+  }
+
+  prove through(before, date) == before
+  prove if all_last_until(rules, before, date) { all_last_until(rules, after, date) }
+  prove every day: Date {
+    if day < date {
+      was_complete_on(rules, after, day) == was_complete_on(rules, before, day)
+    }
+  }
+
+  prove every day: Date {
+    if day >= date and was_complete_on(rules, after, day) { all_last_until(rules, after, date) }
+  }
+}

@@ -91,8 +91,7 @@ pub fn Standing.new(
   // Her attempts are her passes, failures and unexcused absences, and nothing else.
   claim if succeeds {
     every name: Text {
-      result.progress(name).attempts
-        == attempts_in(history.filter(entry => entry.date <= today), name)
+      result.progress(name).attempts == attempts_in(through(history, today), name)
     }
   }
 
@@ -103,6 +102,11 @@ pub fn Standing.new(
 
   // Her passes and her stay have exactly the extensions that her near misses earned.
   claim if succeeds { result.follows_from(stay_ends, in_order(history, today)) }
+
+  // She's qualified from the first day on which all her required passes were valid, and only then.
+  claim if succeeds {
+    is_award_day(programme, in_order(history, today), result.awarded)
+  }
 
   var standing = Standing { programme, today, stay_ends }
   entries = in_order(history, today)
@@ -115,8 +119,15 @@ pub fn Standing.new(
 
     invariant every done in entries[..at] { standing.honours(done) }
     invariant standing.follows_from(stay_ends, entries[..at])
+    invariant is_award_day(programme, entries[..at], standing.awarded)
+    invariant if standing.awarded is some(day) and at < entries.size { day <= entries[at].date }
 
+    spec was_awarded = standing.awarded
     standing.record(entry) catch reason { fail RefusedEntry { entry, reason } }
+    prove standing.follows_from(stay_ends, entries[..at + 1])
+    prove standing.holds_all_on(entry.date)
+      == all_last_until(programme, entries[..at + 1], entry.date)
+    proof award_after_entry(programme, entries, at, was_awarded, standing.awarded)
   }
 
   standing
@@ -124,7 +135,7 @@ pub fn Standing.new(
 
 // Returns the entries through `today`, in the order in which they take effect.
 fn in_order(history: [Entry], today: Date) -> List<Entry> {
-  claim is_permutation(result, history.filter(entry => entry.date <= today))
+  claim is_permutation(result, through(history, today))
   claim every entry in result { entry.date <= today }
   claim every at in 0..result.size {
     every earlier in 0..at { result[earlier].date <= result[at].date }
