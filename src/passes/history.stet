@@ -87,41 +87,44 @@ spec fn is_award_day(rules: Programme, entries: [Entry], awarded: Date?) -> Bool
     }
 }
 
-// It's enough to look for the award on the days that have an entry.
-proof fn award_after_entry(rules: Programme, entries: [Entry], at: Int, was: Date?, now: Date?) {
-  require 0 <= at < entries.size
-  require every earlier in entries[..at] { earlier.date <= entries[at].date }
-  require is_award_day(rules, entries[..at], was)
-  require if was is some(day) {
-    now == was and day <= entries[at].date
-  } else if all_last_until(rules, entries[..at + 1], entries[at].date) {
-    now == entries[at].date
-  } else {
-    now is none
+// The rules allow an entry, if it follows these.
+spec fn is_allowed(rules: Programme, first_stay: Date, earlier: [Entry], entry: Entry) -> Bool {
+  exam = rules.exams.get(entry.exam) else return false
+  date = entry.date
+  if entry.outcome is :exempt(until) { return date <= (until else date) }
+
+  is_unrecorded = exam.sittings.has(date) and every other in earlier {
+    not (is_sitting_of(other, entry.exam) and other.date == date)
   }
 
-  claim is_award_day(rules, entries[..at + 1], now)
+  if entry.outcome is :excused { return is_unrecorded }
 
-  before = entries[..at]
-  after = entries[..at + 1]
-  date = entries[at].date
-  prove every day: Date {
-    if day < date { through(after, day) == through(before, day) }
-  }
-
-  prove every day: Date {
-    if day >= date { through(after, day) == after }
-  }
-
-  prove through(before, date) == before
-  prove if all_last_until(rules, before, date) { all_last_until(rules, after, date) }
-  prove every day: Date {
-    if day < date {
-      was_complete_on(rules, after, day) == was_complete_on(rules, before, day)
+  is_unrecorded
+    and date <= stay_end(rules, first_stay, earlier)
+    and not (exam.attempt_limit is some(limit) and attempts_in(earlier, entry.exam) >= limit)
+    and (every name in exam.prerequisites { was_gained_before(rules, earlier, name, date) })
+    and every other in earlier {
+      if is_failure_in(other, entry.exam) {
+        time.epoch_day(date) >= time.epoch_day(other.date) + exam.wait_days
+      }
     }
-  }
+}
 
-  prove every day: Date {
-    if day >= date and was_complete_on(rules, after, day) { all_last_until(rules, after, date) }
-  }
+spec fn are_allowed(rules: Programme, first_stay: Date, entries: [Entry]) -> Bool {
+  every at in 0..entries.size { is_allowed(rules, first_stay, entries[..at], entries[at]) }
+}
+
+spec fn is_sitting_of(entry: Entry, exam: Str) -> Bool {
+  entry.exam == exam and entry.outcome is not :exempt(_)
+}
+
+spec fn is_failure_in(entry: Entry, exam: Str) -> Bool {
+  entry.exam == exam and entry.outcome is :failed(_)
+}
+
+spec fn up_to(entries: [Entry], day: Date) -> [Entry] { entries.filter(entry => entry.date < day) }
+
+// The entries of earlier days give her a pass that's still valid on `day`.
+spec fn was_gained_before(rules: Programme, entries: [Entry], name: Str, day: Date) -> Bool {
+  pass_end(rules, up_to(entries, day), name) is some(end) and day <= end
 }

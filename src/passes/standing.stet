@@ -1,6 +1,6 @@
 // Where one candidate stands on a given day. It's always worked out from her whole history, so a
 // correction, such as an absence that's excused afterwards, is just a changed entry.
-part history
+part history, history_lemmas
 
 import time { Date }
 import ./periods
@@ -88,6 +88,9 @@ pub fn Standing.new(
     identical(result.programme, programme) and result.today == today
   }
 
+  // A history is accepted exactly when the rules allow each of its entries.
+  claim succeeds == are_allowed(programme, stay_ends, in_order(history, today))
+
   // Her attempts are her passes, failures and unexcused absences, and nothing else.
   claim if succeeds {
     every name: Text {
@@ -119,15 +122,26 @@ pub fn Standing.new(
 
     invariant every done in entries[..at] { standing.honours(done) }
     invariant standing.follows_from(stay_ends, entries[..at])
+    invariant at == entries.size or standing.remembers(entries[..at], entries[at].date)
+    invariant every done in 0..at {
+      is_allowed(programme, stay_ends, entries[..done], entries[done])
+    }
+
     invariant is_award_day(programme, entries[..at], standing.awarded)
     invariant if standing.awarded is some(day) and at < entries.size { day <= entries[at].date }
 
+    proof judged_alike(standing, stay_ends, entries[..at], entry)
     spec was_awarded = standing.awarded
     standing.record(entry) catch reason { fail RefusedEntry { entry, reason } }
     prove standing.follows_from(stay_ends, entries[..at + 1])
     prove standing.holds_all_on(entry.date)
       == all_last_until(programme, entries[..at + 1], entry.date)
     proof award_after_entry(programme, entries, at, was_awarded, standing.awarded)
+    prove up_to(entries[..at + 1], entry.date) == up_to(entries[..at], entry.date)
+    prove standing.remembers(entries[..at + 1], entry.date)
+    proof if at + 1 < entries.size {
+      remembers_on_later_day(standing, entries[..at + 1], entry.date, entries[at + 1].date)
+    }
   }
 
   standing
@@ -139,6 +153,17 @@ fn in_order(history: [Entry], today: Date) -> List<Entry> {
   claim every entry in result { entry.date <= today }
   claim every at in 0..result.size {
     every earlier in 0..at { result[earlier].date <= result[at].date }
+  }
+
+  // On one day, exemptions come first, and then passes.
+  claim every at, entry in result {
+    every earlier in result[..at] {
+      earlier.date < entry.date or match entry.outcome {
+        :exempt(_) => earlier.outcome is :exempt(_)
+        :passed => earlier.outcome is :exempt(_) | :passed
+        :failed(_) | :absent | :excused => true
+      }
+    }
   }
 
   history.filter(entry => entry.date <= today).sorted_by(entry => order(entry))
@@ -264,16 +289,9 @@ fn Standing.record(edit self, entry: Entry) {
     }
   }
 
-  // An excused absence needs only a listed sitting with no entry, and an exemption only a term.
-  claim if entry.outcome is :excused {
-    succeeds
-      == (@programme.exams.get(entry.exam) is some(exam)
-        and exam.sittings.has(entry.date)
-        and (old self).progress(entry.exam).last_sitting != entry.date)
-  }
-
-  claim if entry.outcome is :exempt(until) {
-    succeeds == (@programme.exams.has(entry.exam) and entry.date <= (until else entry.date))
+  // It's never backdated, so no entry opens or closes a later stage on its own day.
+  claim every name: Text {
+    @meets_prerequisite(name, entry.date) == (old self).meets_prerequisite(name, entry.date)
   }
 
   // A result or an absence marks its sitting as recorded, and an exemption marks none.
@@ -287,11 +305,9 @@ fn Standing.record(edit self, entry: Entry) {
     }
   }
 
-  // A sitting counts exactly when she was allowed to take it.
-  claim if is_attempt(entry.outcome) {
-    succeeds
-      == (@programme.exams.get(entry.exam) is some(exam) and (old self).may_sit(exam, entry.date))
-  }
+  // A sitting counts exactly when she was allowed to take it, and no fair excuse or exemption is
+  // refused.
+  claim succeeds == (old self).accepts(entry)
 
   // A failure starts a wait, and nothing else starts or ends one.
   claim if succeeds {
@@ -431,6 +447,16 @@ spec fn Standing.holds_all_on(self, date: Date) -> Bool {
     @by_exam.get(name) is some(progress)
       and progress.pass is some(pass)
       and pass.since <= date <= pass.until
+  }
+}
+
+// An excused absence needs only a listed sitting with no entry, and an exemption only a term.
+spec fn Standing.accepts(self, entry: Entry) -> Bool {
+  exam = @programme.exams.get(entry.exam) else return false
+  match entry.outcome {
+    :passed | :failed(_) | :absent => @may_sit(exam, entry.date)
+    :excused => exam.sittings.has(entry.date) and @progress(entry.exam).last_sitting != entry.date
+    :exempt(until) => entry.date <= (until else entry.date)
   }
 }
 
