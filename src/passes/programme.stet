@@ -132,3 +132,11 @@ pub fn Exam.pass_valid_until(self, date: Date) -> Date {
 
   if @valid_months is some(months) { periods.last_day(date, months) } else { periods.for_good }
 }
+
+pub proof fn later_pass_ends_no_earlier(exam: Exam) {
+  claim every date: Date {
+    every later: Date {
+      if date <= later { exam.pass_valid_until(date) <= exam.pass_valid_until(later) }
+    }
+  }
+}

@@ -5,7 +5,8 @@
 // have to. So the route that it settles on has no needless retake, no other route has any of its
 // exams earlier, and if it runs out of sittings then there's no route.
 import time { Date }
-import ./programme { Exam }
+import ./plans { Plan, is_no_later, is_route }
+import ./programme { Exam, is_rising }
 import ./standing { Standing }
 
 pub type Obstacle =
@@ -19,13 +20,27 @@ pub type Obstacle =
 type Calendar = Map<Text, List<Date>>
 
 pub type Route {
-  standing: read Standing,
+  pub readonly standing: read Standing,
   calendar: Calendar,
-  pub readonly sittings: Map<Text, Date> = Map(),
+  pub readonly sittings: Plan = Map(),
+}
+  claim every name, dates in @calendar {
+    is_rising(dates) and every date in dates { is_open(@standing, name, date) }
+  }
+  claim every name, date in @sittings { is_open(@standing, name, date) }
+
+spec fn is_open(standing: Standing, name: Str, date: Date) -> Bool {
+  plans.may_enter(standing, name, date)
+    and (date > standing.today
+      or (standing.programme.exams.get(name) is some(exam) and standing.may_sit(exam, date)))
 }
 
 // Fails with an Obstacle if there's no route.
 pub fn earliest(standing: Standing) -> Route {
+  claim if succeeds {
+    identical(result.standing, standing) and is_route(standing, result.sittings)
+  }
+
   var calendar = Calendar()
   for name, exam in standing.programme.exams {
     calendar[name] = exam.sittings.filter(date => could_enter(standing, exam, date))
@@ -39,6 +54,9 @@ pub fn earliest(standing: Standing) -> Route {
 // Returns the earliest route that's left if she lets this one's sitting of `exam` go by.
 pub fn Route.after_missing(take self, exam: Str) -> Route {
   require @sittings.has(exam)
+  claim if succeeds {
+    identical(result.standing, @standing) and is_route(@standing, result.sittings)
+  }
 
   missed = @sittings[exam]
   var later = self
@@ -59,24 +77,87 @@ fn could_enter(standing: Standing, exam: Exam, date: Date) -> Bool {
   date > standing.today and standing.bar(exam, date) is none
 }
 
+// Nothing has changed, except that sittings were added or put off.
+spec fn Route.is_postponed(self, before: Route) -> Bool {
+  identical(@standing, before.standing)
+    and identical(@calendar, before.calendar)
+    and is_no_later(before.sittings, @sittings)
+}
+
 fn Route.exam(self, name: Str) -> read Exam { @standing.programme.exams[name] }
 
 fn Route.settle(edit self) {
+  claim @is_postponed(old self)
+  claim if succeeds { is_route(@standing, @sittings) }
+
   loop {
+    invariant @is_postponed(old self)
+
     before = copy @sittings
     award_day = before.values().max() else @standing.today
-    for name in copy @standing.programme.required { @keep_valid(name, award_day) }
+    for at, name in copy @standing.programme.required {
+      invariant @is_postponed(old self), is_no_later(before, @sittings)
+      invariant if is_no_later(@sittings, before) {
+        every done in @standing.programme.required[..at] {
+          plans.stays_valid(@standing, before, done, award_day)
+        }
+      }
+
+      @keep_valid(name, award_day)
+    }
 
     for name, date in before {
-      for prerequisite in copy @exam(name).prerequisites { @prepare(name, date, prerequisite) }
+      invariant @is_postponed(old self), is_no_later(before, @sittings)
+      invariant if is_no_later(@sittings, before) {
+        plans.finishes_on(@standing, before, award_day)
+      }
+
+      invariant if is_no_later(@sittings, before) {
+        every done, sat in before {
+          _rest.has(done) or plans.is_prepared(@standing, before, done, sat)
+        }
+      }
+
+      @prepare_all(name, date)
+    }
+
+    prove if @sittings == before { plans.finishes_on(@standing, @sittings, award_day) }
+    prove if @sittings == before {
+      every name: Text { @sittings.get(name) == before.get(name) }
+    }
+
+    prove if @sittings == before {
+      every name, date in @sittings { plans.is_prepared(@standing, before, name, date) }
     }
 
     if @sittings == before { return }
   }
 }
 
+fn Route.prepare_all(edit self, exam: Str, date: Date) {
+  claim @is_postponed(old self)
+  claim if succeeds and is_no_later(@sittings, old @sittings) and @sittings.get(exam) == date {
+    plans.is_prepared(@standing, old @sittings, exam, date)
+  }
+
+  prerequisites = copy @exam(exam).prerequisites
+  for at, prerequisite in prerequisites {
+    invariant @is_postponed(old self)
+    invariant if is_no_later(@sittings, old @sittings) and @sittings.get(exam) == date {
+      every done in prerequisites[..at] { plans.has_gained(@standing, old @sittings, done, date) }
+    }
+
+    @prepare(exam, date, prerequisite)
+  }
+}
+
 // Sees that the prerequisite is passed before the exam, and doesn't expire before `date`.
 fn Route.prepare(edit self, exam: Str, date: Date, prerequisite: Str) {
+  claim @is_postponed(old self)
+  claim if succeeds and is_no_later(@sittings, old @sittings) and @sittings.get(exam) == date {
+    plans.has_gained(@standing, @sittings, prerequisite, date)
+  }
+
   if @standing.meets_prerequisite(prerequisite, date) { return }
   @keep_valid(prerequisite, date)
   gained = @sittings[prerequisite]
@@ -85,13 +166,26 @@ fn Route.prepare(edit self, exam: Str, date: Date, prerequisite: Str) {
 
 // Sees that she holds, or will gain, a pass in this exam that doesn't expire before `date`.
 fn Route.keep_valid(edit self, name: Str, date: Date) {
+  claim @is_postponed(old self)
+  claim if succeeds { plans.stays_valid(@standing, @sittings, name, date) }
+
   if @standing.has_valid_pass(name, date) { return }
   exam = copy @exam(name)
+  proof programme.later_pass_ends_no_earlier(exam)
   @choose(name, sitting => exam.pass_valid_until(sitting) >= date)
 }
 
 // Puts the exam in the route at its first sitting that's late enough, unless it's there already.
 fn Route.choose(edit self, name: Str, is_late_enough: fn(Date) -> Bool) {
+  proved require every date: Date {
+    every later: Date {
+      if date <= later and is_late_enough(date) { is_late_enough(later) }
+    }
+  }
+
+  claim @is_postponed(old self)
+  claim if succeeds { @sittings.get(name) is some(date) and is_late_enough(date) }
+
   if @sittings.get(name) is some(chosen) and is_late_enough(chosen) { return }
 
   dates = @calendar[name]

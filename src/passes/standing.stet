@@ -199,6 +199,8 @@ pub fn Standing.has_attempt_left(self, exam: Exam) -> Bool {
 
 // Says why she may not sit an exam on a day, whatever passes she holds by then.
 pub fn Standing.bar(self, exam: Exam, date: Date) -> Refusal? {
+  claim (result is none) == @is_unbarred(exam, date)
+
   progress = @progress(exam.name)
   if progress.last_sitting == date { return :already_recorded }
   if not @has_attempt_left(exam) { return :no_attempts_left }
@@ -460,10 +462,15 @@ spec fn Standing.accepts(self, entry: Entry) -> Bool {
   }
 }
 
-spec fn Standing.may_sit(self, exam: Exam, date: Date) -> Bool {
+pub spec fn Standing.may_sit(self, exam: Exam, date: Date) -> Bool {
+  exam.sittings.has(date) and @is_unbarred(exam, date) and every name in exam.prerequisites {
+    @progress(name).pass is some(pass) and pass.since < date <= pass.until
+  }
+}
+
+pub spec fn Standing.is_unbarred(self, exam: Exam, date: Date) -> Bool {
   progress = @progress(exam.name)
-  exam.sittings.has(date)
-    and date <= @stay_ends
+  date <= @stay_ends
     and progress.last_sitting != date
     and (if exam.attempt_limit is some(limit) { progress.attempts < limit } else { true })
     and (if progress.last_failure is some(failed) {
@@ -471,9 +478,6 @@ spec fn Standing.may_sit(self, exam: Exam, date: Date) -> Bool {
     } else {
       true
     })
-    and every name in exam.prerequisites {
-      @progress(name).pass is some(pass) and pass.since < date <= pass.until
-    }
 }
 
 // The extension that an entry should earn: she narrowly failed an exam in which she had no valid

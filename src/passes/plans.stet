@@ -1,0 +1,55 @@
+// What the claims mean by a route. It's written from the rules, and knows nothing of the search.
+import time { Date }
+import ./standing { Standing }
+
+// One future sitting for each of some exams.
+pub type Plan = Map<Text, Date>
+
+// She may take each of these sittings if she passes the earlier ones, and then she qualifies.
+pub spec fn is_route(standing: Standing, plan: Plan) -> Bool {
+  (every name, date in plan {
+    may_enter(standing, name, date) and is_prepared(standing, plan, name, date)
+  }) and any day: Date { finishes_on(standing, plan, day) }
+}
+
+// The sitting is still to come, and nothing but a prerequisite could keep her from it.
+pub spec fn may_enter(standing: Standing, name: Str, date: Date) -> Bool {
+  standing.programme.exams.get(name) is some(exam)
+    and date >= standing.today
+    and exam.sittings.has(date)
+    and standing.is_unbarred(exam, date)
+}
+
+pub spec fn is_prepared(standing: Standing, plan: Plan, name: Str, date: Date) -> Bool {
+  standing.programme.exams.get(name) is some(exam)
+    and every prerequisite in exam.prerequisites { has_gained(standing, plan, prerequisite, date) }
+}
+
+// By `date` she has a pass from an earlier day, which is still valid.
+pub spec fn has_gained(standing: Standing, plan: Plan, name: Str, date: Date) -> Bool {
+  standing.meets_prerequisite(name, date)
+    or (plan.get(name) is some(sat) and sat < date and lasts_until(standing, name, sat, date))
+}
+
+// Every sitting is over by `day`, and all the required passes are valid on it.
+pub spec fn finishes_on(standing: Standing, plan: Plan, day: Date) -> Bool {
+  day >= standing.today
+    and (every _, date in plan { date <= day })
+    and every name in standing.programme.required { stays_valid(standing, plan, name, day) }
+}
+
+pub spec fn stays_valid(standing: Standing, plan: Plan, name: Str, day: Date) -> Bool {
+  standing.has_valid_pass(name, day)
+    or (plan.get(name) is some(sat) and lasts_until(standing, name, sat, day))
+}
+
+pub spec fn lasts_until(standing: Standing, name: Str, sat: Date, day: Date) -> Bool {
+  standing.programme.exams.get(name) is some(exam) and day <= exam.pass_valid_until(sat)
+}
+
+// `later` has each of this plan's exams, and none of them any sooner.
+pub spec fn is_no_later(plan: Plan, later: Plan) -> Bool {
+  every name: Text {
+    if plan.get(name) is some(date) { later.get(name) is some(other) and date <= other }
+  }
+}
