@@ -41,12 +41,30 @@ pub fn earliest(standing: Standing) -> Route {
     identical(result.standing, standing) and is_route(standing, result.sittings)
   }
 
+  claim every plan: Plan {
+    if is_route(standing, plan) { succeeds and result.leads_to(plan) }
+  }
+
   var calendar = Calendar()
   for name, exam in standing.programme.exams {
+    invariant every done: Text {
+      every date: Date {
+        if not _rest.has(done) and is_open(standing, done, date) {
+          calendar.get(done) is some(dates) and dates.has(date)
+        }
+      }
+    }
+
     calendar[name] = exam.sittings.filter(date => could_enter(standing, exam, date))
   }
 
   var route = Route { standing, calendar }
+  prove every plan: Plan {
+    if is_route(standing, plan) { route.leads_to(plan) }
+  } by {
+    sittings_are_open(standing, plan)
+  }
+
   route.settle() catch obstacle { fail route.explain(obstacle) }
   route
 }
@@ -58,9 +76,23 @@ pub fn Route.after_missing(take self, exam: Str) -> Route {
     identical(result.standing, @standing) and is_route(@standing, result.sittings)
   }
 
+  claim if succeeds {
+    is_no_later(@sittings, result.sittings) and result.sittings.get(exam) != @sittings.get(exam)
+  }
+
+  claim every plan: Plan {
+    if @leads_to(plan) and plan.get(exam) != @sittings.get(exam) {
+      succeeds and result.leads_to(plan)
+    }
+  }
+
   missed = @sittings[exam]
   var later = self
   later.calendar[exam].retain(date => date > missed)
+  prove every plan: Plan {
+    if (old self).leads_to(plan) and plan.get(exam) != missed { later.leads_to(plan) }
+  }
+
   {
     later.choose(exam, date => date > missed)
     later.settle()
@@ -77,6 +109,31 @@ fn could_enter(standing: Standing, exam: Exam, date: Date) -> Bool {
   date > standing.today and standing.bar(exam, date) is none
 }
 
+// The plan is a route that the search can still reach from here.
+pub spec fn Route.leads_to(self, plan: Plan) -> Bool {
+  is_route(@standing, plan)
+    and is_no_later(@sittings, plan)
+    and every name, date in plan { @calendar.get(name) is some(dates) and dates.has(date) }
+}
+
+proof fn sittings_are_open(standing: Standing, plan: Plan) {
+  require is_route(standing, plan)
+  claim every name, date in plan { is_open(standing, name, date) }
+}
+
+// What a later route needs on its dates, it also has on these earlier ones.
+proof fn needs_are_shared(standing: Standing, sittings: Plan, award_day: Date) {
+  require every _, date in sittings { date >= standing.today }
+  require award_day == standing.today or any _, date in sittings { date == award_day }
+  claim every plan: Plan {
+    if is_route(standing, plan) and is_no_later(sittings, plan) {
+      every name in standing.programme.required {
+        plans.stays_valid(standing, plan, name, award_day)
+      }
+    }
+  }
+}
+
 // Nothing has changed, except that sittings were added or put off.
 spec fn Route.is_postponed(self, before: Route) -> Bool {
   identical(@standing, before.standing)
@@ -84,18 +141,42 @@ spec fn Route.is_postponed(self, before: Route) -> Bool {
     and is_no_later(before.sittings, @sittings)
 }
 
+spec fn Route.keeps_routes_of(self, before: Route) -> Bool {
+  every plan: Plan {
+    if before.leads_to(plan) { @leads_to(plan) }
+  }
+}
+
+// The exam is in the route, at this open sitting or a later one.
+spec fn Route.has_reached(self, exam: Str, date: Date) -> Bool {
+  is_open(@standing, exam, date) and @sittings.get(exam) is some(chosen) and date <= chosen
+}
+
 fn Route.exam(self, name: Str) -> read Exam { @standing.programme.exams[name] }
 
 fn Route.settle(edit self) {
   claim @is_postponed(old self)
   claim if succeeds { is_route(@standing, @sittings) }
+  claim every plan: Plan {
+    if (old self).leads_to(plan) { succeeds and @leads_to(plan) }
+  }
 
   loop {
-    invariant @is_postponed(old self)
+    invariant @is_postponed(old self), @keeps_routes_of(old self)
 
     before = copy @sittings
     award_day = before.values().max() else @standing.today
+    proof needs_are_shared(@standing, before, award_day)
+    prove every plan: Plan {
+      if (old self).leads_to(plan) {
+        every name in @standing.programme.required {
+          plans.stays_valid(@standing, plan, name, award_day)
+        }
+      }
+    }
+
     for at, name in copy @standing.programme.required {
+      invariant @keeps_routes_of(old self)
       invariant @is_postponed(old self), is_no_later(before, @sittings)
       invariant if is_no_later(@sittings, before) {
         every done in @standing.programme.required[..at] {
@@ -107,6 +188,7 @@ fn Route.settle(edit self) {
     }
 
     for name, date in before {
+      invariant @keeps_routes_of(old self)
       invariant @is_postponed(old self), is_no_later(before, @sittings)
       invariant if is_no_later(@sittings, before) {
         plans.finishes_on(@standing, before, award_day)
@@ -135,6 +217,11 @@ fn Route.settle(edit self) {
 }
 
 fn Route.prepare_all(edit self, exam: Str, date: Date) {
+  proved require @has_reached(exam, date)
+  claim every plan: Plan {
+    if (old self).leads_to(plan) { succeeds and @leads_to(plan) }
+  }
+
   claim @is_postponed(old self)
   claim if succeeds and is_no_later(@sittings, old @sittings) and @sittings.get(exam) == date {
     plans.is_prepared(@standing, old @sittings, exam, date)
@@ -142,7 +229,7 @@ fn Route.prepare_all(edit self, exam: Str, date: Date) {
 
   prerequisites = copy @exam(exam).prerequisites
   for at, prerequisite in prerequisites {
-    invariant @is_postponed(old self)
+    invariant @is_postponed(old self), @keeps_routes_of(old self)
     invariant if is_no_later(@sittings, old @sittings) and @sittings.get(exam) == date {
       every done in prerequisites[..at] { plans.has_gained(@standing, old @sittings, done, date) }
     }
@@ -153,12 +240,28 @@ fn Route.prepare_all(edit self, exam: Str, date: Date) {
 
 // Sees that the prerequisite is passed before the exam, and doesn't expire before `date`.
 fn Route.prepare(edit self, exam: Str, date: Date, prerequisite: Str) {
+  proved require @has_reached(exam, date)
+    and @standing.programme.exams[exam].prerequisites.has(prerequisite)
+  claim every plan: Plan {
+    if (old self).leads_to(plan) { succeeds and @leads_to(plan) }
+  }
+
   claim @is_postponed(old self)
   claim if succeeds and is_no_later(@sittings, old @sittings) and @sittings.get(exam) == date {
     plans.has_gained(@standing, @sittings, prerequisite, date)
   }
 
   if @standing.meets_prerequisite(prerequisite, date) { return }
+  prove not @standing.has_valid_pass(prerequisite, date)
+  prove every plan: Plan {
+    if @leads_to(plan) {
+      plan.get(prerequisite) is some(first)
+        and plan.get(exam) is some(second)
+        and first < second
+        and plans.lasts_until(@standing, prerequisite, first, date)
+    }
+  }
+
   @keep_valid(prerequisite, date)
   gained = @sittings[prerequisite]
   @choose(exam, sitting => sitting > gained)
@@ -168,6 +271,11 @@ fn Route.prepare(edit self, exam: Str, date: Date, prerequisite: Str) {
 fn Route.keep_valid(edit self, name: Str, date: Date) {
   claim @is_postponed(old self)
   claim if succeeds { plans.stays_valid(@standing, @sittings, name, date) }
+  claim every plan: Plan {
+    if (old self).leads_to(plan) and plans.stays_valid(@standing, plan, name, date) {
+      succeeds and @leads_to(plan)
+    }
+  }
 
   if @standing.has_valid_pass(name, date) { return }
   exam = copy @exam(name)
@@ -185,6 +293,11 @@ fn Route.choose(edit self, name: Str, is_late_enough: fn(Date) -> Bool) {
 
   claim @is_postponed(old self)
   claim if succeeds { @sittings.get(name) is some(date) and is_late_enough(date) }
+  claim every plan: Plan {
+    if (old self).leads_to(plan) and plan.get(name) is some(date) and is_late_enough(date) {
+      succeeds and @leads_to(plan)
+    }
+  }
 
   if @sittings.get(name) is some(chosen) and is_late_enough(chosen) { return }
 
