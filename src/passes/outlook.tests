@@ -45,8 +45,6 @@ test "a qualified nurse has no last chances" {
     == Outlook { prospect: :qualified(day("2027-01-08")) }
 }
 
-type Plan = Map<Text, Date>
-
 data World { standing: Standing, first_stay_ends: Date, history: List<Entry> }
 
 fn draw_world(edit rng: Rng) -> World {
