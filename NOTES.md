@@ -13,6 +13,8 @@ SPEC.md is a brief, so these were decided here. The owner may want them otherwis
   It opens the next stage from the day after.
 - **May a nurse sit after her stay has ended,** say on a visitor's visa? No. But the stay limits only
   sittings, so a later exemption can still complete the qualification.
+- **Should a nurse with no route be shown last chances?** Yes, since more dates or an extension may
+  open one. They have the same heading, but promise less (rule 7).
 
 ## Rules that must always hold
 1. A nurse is qualified only if all her required passes were valid on the same day. She is qualified
@@ -24,14 +26,19 @@ SPEC.md is a brief, so these were decided here. The owner may want them otherwis
    has served her wait and is within her stay.
 5. A near miss earns the extension that was promised, and nothing else earns one. It never brings
    back a pass that has expired.
-6. A nurse who passes at the sitting called her last chance is still in time.
+6. While she has a route to the qualification, a nurse who passes at the sitting called her last
+   chance is still in time, if she passes her other exams in time too. If she lets it go by, she has
+   to retake the passes that it names, or else has no route left.
+7. A nurse with no route is told so, and her last chances don't promise that she can qualify. They
+   are exactly the sittings that she may take as things stand, in an exam in which she has no valid
+   pass, after which something ends before that exam's next listed sitting. That's her stay, or else
+   a pass that's the exam's prerequisite or is required along with it. An exam's final listed
+   sitting is never one, since its next isn't known.
 
 ## Other rules that a user would notice
 - A route has at most one more pass in each exam. If a pass is so short-lived that she'd have to gain
   it twice more, the report says so, and gives no dates for that. It doesn't check that she has the
   attempts for it.
-- With no route, the last chances are the open sittings after which her stay, or a pass that she
-  needs, ends before the exam is next listed. They don't allow time for later stages.
 - A past sitting with no entry counts as one that she didn't enter, even if its result is awaited. A
   sitting today is open until it has an entry.
 - Different exams may be sat on the same day. That day's exemptions count first, then its passes,

@@ -50,6 +50,20 @@ test "everyone is reported on" with scenarios {
   })
 }
 
+test "with no route, a last chance is only the last sitting before something runs out"
+    with scenarios {
+  expected = """
+    No route to Registered Nurse was found: the stay ends on 2027-12-31, too soon for Nursing.
+    Last chances:
+      2027-12-05  JLPT N3  after this, the stay ends on 2027-12-31, too soon for JLPT N3
+    """
+  with_demo(() => {
+    write_file("c", "candidate,stay_ends\nBea,2027-12-31\n")
+    write_file("r", heading + "Bea,2024-12-01,JLPT N5,passed,,\n")
+    expect run_command("p c r --on 2027-01-08").stdout.ends_with("\n{expected}\n")
+  })
+}
+
 test "the day is Japan's, unless one is given" with scenarios {
   with_demo(() => {
     // This is 16:00 in UTC, and 01:00 the next morning in Japan.

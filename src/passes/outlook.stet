@@ -1,7 +1,9 @@
 // What's ahead of a candidate: the sittings that remain, and which of them are last chances.
+part chances
+
 import time { Date }
 import ./plans { Plan, is_route }
-import ./programme { Exam }
+import ./programme { Exam, is_rising }
 import ./routes { Obstacle, Route }
 import ./standing { Standing }
 
@@ -40,6 +42,15 @@ pub fn of(standing: Standing) -> Outlook {
     }
   }
 
+  // With no route, a last chance is an open sitting that's the exam's last before something runs
+  // out. It doesn't promise that she can qualify.
+  claim if result.prospect is :off_course(_) {
+    (every chance in result.last_chances { is_direct_chance(standing, chance) })
+      and every _, exam in standing.programme.exams {
+        warns_of_all(standing, result.last_chances, exam)
+      }
+  }
+
   if standing.awarded is some(date) { return Outlook { prospect: :qualified(date) } }
 
   route = routes.earliest(standing) catch obstacle {
@@ -60,49 +71,6 @@ pub fn of(standing: Standing) -> Outlook {
   }
 
   Outlook { prospect: :on_course(stages), last_chances: by_date(chances) }
-}
-
-spec fn is_in_time(standing: Standing, exam: Str, date: Date) -> Bool {
-  any plan: Plan { is_route(standing, plan) and plan.get(exam) == date }
-}
-
-spec fn is_stage(standing: Standing, stage: Stage) -> Bool {
-  (every date in stage.sittings { is_in_time(standing, stage.exam, date) }) and every plan: Plan {
-    if is_route(standing, plan) {
-      plan.get(stage.exam) is some(date) and stage.sittings.has(date)
-    }
-  }
-}
-
-// Some route takes this sitting and avoids the loss, and no route that lets it go by does.
-spec fn is_last_chance(standing: Standing, chance: LastChance) -> Bool {
-  (any plan: Plan {
-    is_route(standing, plan)
-      and plan.get(chance.exam) == chance.date
-      and avoids(standing, plan, chance.loss)
-  })
-    and every plan: Plan {
-      if is_route(standing, plan) {
-        plan.get(chance.exam) is some(date) and (date <= chance.date or suffers(plan, chance.loss))
-      }
-    }
-}
-
-// She holds the passes that are at stake, and doesn't take any of those exams again.
-spec fn avoids(standing: Standing, plan: Plan, loss: Loss) -> Bool {
-  :passes_expire(names) = loss else return true
-  not names.is_empty() and every name in names {
-    standing.has_valid_pass(name, standing.today) and not plan.has(name)
-  }
-}
-
-// She takes all of those exams again. No route survives a loss that blocks her.
-spec fn suffers(plan: Plan, loss: Loss) -> Bool {
-  loss is :passes_expire(names) and every name in names { plan.has(name) }
-}
-
-spec fn has_final_chance(chances: [LastChance], exam: Str) -> Bool {
-  any chance in chances { chance.exam == exam and chance.loss is :blocked(_) }
 }
 
 fn by_date(chances: [LastChance]) -> List<LastChance> { chances.sorted_by(chance => chance.date) }
@@ -166,12 +134,25 @@ fn follow(
 // With no route, there's no end to work back from. But more dates or an extension may yet open one,
 // so she's still told when something runs out between an exam's open sitting and its next.
 fn direct_chances(standing: Standing) -> List<LastChance> {
+  claim every chance in result { is_direct_chance(standing, chance) }
+  claim every _, exam in standing.programme.exams { warns_of_all(standing, result, exam) }
+
   var chances = List<LastChance>()
   for name, exam in standing.programme.exams {
+    invariant every chance in chances { is_direct_chance(standing, chance) }
+    invariant every other, done in standing.programme.exams {
+      _rest.has(other) or warns_of_all(standing, chances, done)
+    }
+
     if standing.has_valid_pass(name, standing.today) { continue }
-    for date in standing.open_sittings(exam) {
-      next = exam.sittings.first_where(sitting => sitting > date) else break
-      if loss_between(standing, exam, date, next) is some(loss) {
+    spec earlier = chances
+    open = standing.open_sittings(exam)
+    for at, date in open {
+      invariant earlier.is_prefix_of(chances)
+      invariant every chance in chances { is_direct_chance(standing, chance) }
+      invariant every done in open[..at] { warns_of(standing, chances, exam, done) }
+
+      if loss_after(standing, exam, date) is some(loss) {
         chances.push(LastChance { date, exam: name, loss })
       }
     }
@@ -180,7 +161,18 @@ fn direct_chances(standing: Standing) -> List<LastChance> {
   chances
 }
 
-fn loss_between(standing: Standing, exam: Exam, date: Date, next: Date) -> Loss? {
+fn loss_after(standing: Standing, exam: Exam, date: Date) -> Loss? {
+  proved require is_rising(exam.sittings)
+  claim (result is not none) == runs_out_after(standing, exam, date)
+  claim if result is some(loss) { is_loss_after(standing, exam, date, loss) }
+
+  next = try exam.sittings.first_where(sitting => sitting > date)
+  prove exam.sittings.has(next) and every later in exam.sittings { later <= date or later >= next }
+  prove every name: Text {
+    pass_ends_first(standing, exam, date, name)
+      == (standing.has_valid_pass(name, date) and not standing.has_valid_pass(name, next))
+  }
+
   if next > standing.stay_ends { return :blocked(:stay_ends(exam.name)) }
 
   required = standing.programme.required
