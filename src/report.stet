@@ -119,6 +119,7 @@ fn obstacle_text(standing: Standing, obstacle: Obstacle) -> Text {
       (name, "the stay {ends_text(standing, standing.stay_ends)}, too soon for {name}")
     :no_sitting_listed(name) => (name, "no sitting of {name} is listed that would do")
     :needs_repeats => return "it would take two or more further passes in one exam"
+    :too_few_attempts => return "too few attempts are left to renew a pass that would expire"
   }
 
   // If she holds this pass, it's in the way only because it will expire.

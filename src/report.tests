@@ -25,6 +25,18 @@ test "a wait is given as the reason only if nothing else is in the way" {
   expect page_for([slow], "2027-10-31", failure).contains("nothing within the stay")
 }
 
+test "a second pass is suggested only to a nurse who has the attempts for it" {
+  first_only = Exam { ..nursing, sittings: days("2028-02-13") }
+  practical = Exam { name: "practical", sittings: days("2029-03-01"), prerequisites: ["nursing"] }
+  for (attempt_limit, reason) in [
+    (2, "it would take two or more further passes in one exam"),
+    (1, "too few attempts are left to renew a pass that would expire"),
+  ] {
+    exams = [Exam { ..language, valid_months: 12, attempt_limit }, first_only, practical]
+    expect page_for(exams, "2029-12-31").contains("\nNo route to Nurse was found: {reason}.\n")
+  }
+}
+
 test "results after today are pointed out" {
   expect page_for([language], "2027-12-31", [entry("2027-07-04", "language", :passed)])
     .contains("\nNot counted yet: 1 later result.\n")

@@ -1,4 +1,6 @@
 import random { Rng }
+import ./programme { Programme }
+import ./repeats { Sitting }
 import ./samples { candidate, day, days, entry, language, nursing }
 import ./standing { Entry }
 import ./worlds
@@ -49,7 +51,16 @@ data World { standing: Standing, first_stay_ends: Date, history: List<Entry> }
 
 fn draw_world(edit rng: Rng) -> World {
   rules = Frozen.of(worlds.draw_programme(edit rng))
-  today = worlds.one_of(edit rng, worlds.dates[..14])
+  draw_nurse(edit rng, rules, worlds.dates[..14])
+}
+
+fn draw_chain_world(edit rng: Rng) -> World {
+  rules = Frozen.of(worlds.draw_chain(edit rng))
+  draw_nurse(edit rng, rules, worlds.dates[..6])
+}
+
+fn draw_nurse(edit rng: Rng, rules: Frozen<Programme>, report_days: [Date]) -> World {
+  today = worlds.one_of(edit rng, report_days)
   first_stay_ends = worlds.one_of(edit rng, worlds.dates[12..])
   var history = List<Entry>()
   for drawn in worlds.draw_entries(edit rng, rules) {
@@ -159,6 +170,82 @@ test "a nurse who'd qualify by passing every sitting is never told that she can'
         expect outcome.awarded is none or obstacle == :needs_repeats
         history.push(pass)
       }
+    }
+  }
+}
+
+// The same nurse and history, under rules that allow more.
+fn World.eased(self, first_stay_ends: Date, ease: fn(Exam) -> Exam) -> World {
+  exams = @standing.programme.exams.map((_, exam) => ease(exam))
+  rules = Frozen.of(Programme("Nurse", @standing.programme.required, exams))
+  World {
+    standing: Standing(rules, first_stay_ends, @history, @standing.today),
+    first_stay_ends,
+    history: @history,
+  }
+}
+
+// An obstacle that she's told of. It stands in her way now, or once she has `missed` a final
+// chance.
+data Reason { obstacle: Obstacle, missed: Sitting? = none }
+
+fn Reason.leaves(self, exam: Str, date: Date) -> Bool {
+  not (@missed is some(missed) and missed.exam == exam and date <= missed.date)
+}
+
+fn World.reasons(self) -> List<Reason> {
+  found = of(@standing)
+  if found.prospect is :off_course(obstacle) { return [Reason { obstacle }] }
+  found.last_chances.filter_map(last => {
+    :blocked(obstacle) = last.loss else return none
+    Reason { obstacle, missed: Sitting { exam: last.exam, date: last.date } }
+  })
+}
+
+// Tries passing and skipping each sitting that's left, and lets the rules say what comes of it.
+fn World.can_qualify_despite(self, reason: Reason) -> Bool {
+  rules = @standing.programme
+
+  // Histories that leave her with the same passes and attempts are only followed once.
+  var histories: List<List<Entry>> = [@history], seen = Set<List<(Date?, Int)>>()
+  for date in worlds.dates.filter(date => date >= @standing.today) {
+    for name, exam in rules.exams {
+      if not exam.sittings.has(date) or not reason.leaves(name, date) { continue }
+      for history in copy histories {
+        longer = history + [Entry { date, exam: name, outcome: :passed }]
+        after = Standing(rules, @first_stay_ends, longer, date) catch _ { continue }
+        if after.awarded is not none { return true }
+        if seen.add(position(after)) { histories.push(longer) }
+      }
+    }
+  }
+
+  false
+}
+
+fn position(standing: Standing) -> List<(Date?, Int)> {
+  standing.programme.exams.map((name, exam) => {
+    progress = standing.progress(name)
+    (progress.pass?.until, if exam.attempt_limit is none { 0 } else { progress.attempts })
+  })
+}
+
+test "she's told of repeats exactly when they'd do, and whether she has the attempts" (seed: u64) {
+  set_time_limit(120s)
+  var rng = random.new(seed)
+  for world in [draw_world(edit rng), draw_chain_world(edit rng)] {
+    unlimited = world.eased(world.first_stay_ends, exam => {
+      if world.standing.has_attempt_left(exam) {
+        Exam { ..exam, attempt_limit: none }
+      } else {
+        exam
+      }
+    })
+
+    for reason in world.reasons() {
+      expect world.can_qualify_despite(reason) == (reason.obstacle is :needs_repeats)
+      expect unlimited.can_qualify_despite(reason)
+        == (reason.obstacle is :needs_repeats | :too_few_attempts)
     }
   }
 }

@@ -7,17 +7,15 @@
 import time { Date }
 import ./plans { Plan, is_no_later, is_route }
 import ./programme { Exam, is_rising }
+import ./repeats { Calendar }
 import ./standing { Standing }
 
 pub type Obstacle =
   | no_attempts_left(exam: Text)
-  | stay_ends(exam: Text)          // A sitting that would do is listed, but it's after her stay.
+  | stay_ends(exam: Text)  // A sitting that would do is listed, but it's after her stay.
   | no_sitting_listed(exam: Text)  // More dates in the programme might open a route.
-  // She could finish only by passing one exam two or more times from here, if its limit allows.
-  | needs_repeats
-
-// For each exam, the sittings that she could enter if she had its prerequisites, in order.
-type Calendar = Map<Text, List<Date>>
+  | needs_repeats  // She can finish, but only by passing one exam two or more times from here.
+  | too_few_attempts  // Such repeats would do, but her attempt limits rule them out.
 
 pub type Route {
   pub readonly standing: read Standing,
@@ -315,32 +313,14 @@ fn Route.choose(edit self, name: Str, is_late_enough: fn(Date) -> Bool) {
   fail Obstacle.no_sitting_listed(name)
 }
 
-// A short-lived pass may be needed at two stages that no one sitting can cover. The search then
-// runs out of sittings, but it would be wrong to tell her that she can't finish.
+// The search also runs out of sittings if she'd have to pass an exam more than once, and it would
+// be wrong to tell her then that she can't finish.
 fn Route.explain(self, take obstacle: Obstacle) -> Obstacle {
-  var passed = Calendar()
-  for name, exam in @standing.programme.exams {
-    passed[name] = @calendar[name].filter(date => exam.prerequisites.all(prerequisite => {
-      @standing.meets_prerequisite(prerequisite, date)
-        or @covers(prerequisite, passed[prerequisite], sat => sat < date, date)
-    }))
+  reachable = repeats.reachable(@standing, @calendar)
+  if not repeats.would_qualify(@standing, reachable) { return obstacle }
+  if repeats.within_limits(@standing, reachable) is none {
+    :too_few_attempts
+  } else {
+    :needs_repeats
   }
-
-  can_finish = passed.any((_, dates) => dates.any(date => @standing.programme.required.all(name => {
-    @standing.has_valid_pass(name, date) or @covers(name, passed[name], sat => sat <= date, date)
-  })))
-
-  if can_finish { :needs_repeats } else { obstacle }
-}
-
-// Says whether the latest of these passes that's early enough is still valid on `date`.
-fn Route.covers(
-  self,
-  exam: Str,
-  passed: [Date],
-  is_early_enough: fn(Date) -> Bool,
-  date: Date,
-) -> Bool {
-  passed[..passed.partition_point(is_early_enough)].last() is some(latest)
-    and @exam(exam).pass_valid_until(latest) >= date
 }

@@ -1,4 +1,5 @@
 import ./samples { candidate, day, days, entry, language, nursing }
+import ./standing { Entry }
 
 fn listed(route: Route) -> Text {
   route.sittings.map((name, date) => "{name} {date}").sorted().join(", ")
@@ -48,4 +49,35 @@ test "she isn't written off if passing an exam twice would do" {
   first_only = Exam { ..nursing, sittings: days("2028-02-13") }
   standing = candidate([Exam { ..language, valid_months: 12 }, first_only, practical], "2029-12-31")
   expect earliest(standing) fails :needs_repeats
+}
+
+// Each stage needs the language pass, which lasts a month, and they're half a year apart.
+fn needing_three_passes(attempt_limit: Int, history: [Entry] = []) -> Standing {
+  sittings = days("2026-12-01 2027-02-01 2027-08-01 2028-02-01")
+  candidate(
+    [
+      Exam { name: "language", sittings, valid_months: 1, attempt_limit },
+      Exam { name: "theory", sittings: days("2027-02-14"), prerequisites: ["language"] },
+      Exam { name: "nursing", sittings: days("2027-08-14"), prerequisites: ["language"] },
+      Exam { name: "practical", sittings: days("2028-02-14"), prerequisites: ["language"] },
+    ],
+    "2029-12-31",
+    history,
+  )
+}
+
+test "repeats are suggested only if she has an attempt for each" {
+  excused = [entry("2026-12-01", "language", :excused)]
+  for standing in [needing_three_passes(3), needing_three_passes(3, excused)] {
+    expect earliest(standing) fails :needs_repeats
+  }
+
+  absent = [entry("2026-12-01", "language", :absent)]
+  for standing in [
+    needing_three_passes(1),
+    needing_three_passes(2),
+    needing_three_passes(3, absent),
+  ] {
+    expect earliest(standing) fails :too_few_attempts
+  }
 }

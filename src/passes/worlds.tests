@@ -48,6 +48,25 @@ pub fn draw_programme(edit rng: Rng) -> Programme {
   Programme("Nurse", some_of(edit rng, names[..2], 60) + [names[2]], exams)
 }
 
+// A chain of short-lived passes with few attempts, in which an exam often has to be passed again.
+pub fn draw_chain(edit rng: Rng) -> Programme {
+  names: List<Text> = ["a", "b", "c", "d"]
+  var exams = List<Exam>()
+  for at, name in names {
+    var prerequisites = some_of(edit rng, names[..at], 40)
+    if at > 0 { _ = prerequisites.push_unique(names[at - 1]) }
+    exams.push(Exam {
+      name,
+      sittings: some_of(edit rng, dates, 35),
+      prerequisites,
+      attempt_limit: if rng.below(4) == 0 { none } else { 1 + rng.below(3) },
+      valid_months: 1 + rng.below(3),
+    })
+  }
+
+  Programme("Nurse", some_of(edit rng, names[..3], 70) + [names[3]], exams)
+}
+
 // Returns an entry for each sitting, and a few exemptions, in the order in which they take effect.
 // The rules may refuse any of them.
 pub fn draw_entries(edit rng: Rng, rules: Programme) -> List<Entry> {

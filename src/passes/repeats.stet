@@ -1,0 +1,168 @@
+// A short-lived pass may be needed at two stages that no one sitting can cover. There's then no
+// route, but she may still finish by passing an exam more than once. This finds out if she can.
+import time { Date }
+import ./programme { Exam }
+import ./standing { Standing }
+
+// For each exam, the sittings that she could enter if she had its prerequisites, in order.
+pub type Calendar = Map<Text, List<Date>>
+
+pub data Sitting { exam: Text, date: Date }
+
+// Returns the sittings that she'd have the prerequisites for, if she passed every one that she
+// could.
+pub fn reachable(standing: Standing, calendar: Calendar) -> Calendar {
+  var passed = Calendar()
+  for name, exam in standing.programme.exams {
+    passed[name] = calendar[name].filter(date => exam.prerequisites.all(prerequisite => {
+      standing.meets_prerequisite(prerequisite, date)
+        or covers(
+          standing.programme.exams[prerequisite],
+          passed[prerequisite],
+          sat => sat < date,
+          date,
+        )
+    }))
+  }
+
+  passed
+}
+
+// Says whether she'd qualify with all of these passes, however many attempts they'd take.
+pub fn would_qualify(standing: Standing, passed: Calendar) -> Bool {
+  passed.any((_, dates) => dates.any(date => standing.programme.required.all(name => {
+    standing.has_valid_pass(name, date)
+      or covers(standing.programme.exams[name], passed[name], sat => sat <= date, date)
+  })))
+}
+
+// Says whether the latest of these passes that's early enough is still valid on `date`.
+fn covers(exam: Exam, passed: [Date], is_early_enough: fn(Date) -> Bool, date: Date) -> Bool {
+  passed[..passed.partition_point(is_early_enough)].last() is some(latest)
+    and exam.pass_valid_until(latest) >= date
+}
+
+// Returns passes that would qualify her and that she has the attempts for, if there are any.
+//
+// There are far too many sets of dates to try. So this only chooses which needs share a pass, and
+// the dates follow from that: as in a route, each is put off just as far as it has to be.
+pub fn within_limits(standing: Standing, calendar: Calendar) -> List<Sitting>? {
+  Draft { standing, calendar }.completed()
+}
+
+// What a pass is needed for. A sitting is given by its position in the draft.
+type Purpose = award | sitting(Size)
+
+data Need { exam: Text, purpose: Purpose }
+
+// The pass from the sitting at this position has been chosen for this purpose.
+data Link { position: Size, purpose: Purpose }
+
+data Draft {
+  standing: read Standing,
+  calendar: read Calendar,
+  sittings: List<Sitting> = [],
+  links: List<Link> = [],
+}
+
+fn Draft.exam(self, name: Str) -> read Exam { @standing.programme.exams[name] }
+
+fn Draft.award_day(self) -> Date {
+  @sittings.map(sitting => sitting.date).max() else @standing.today
+}
+
+fn Draft.completed(self) -> List<Sitting>? {
+  need = @unmet_need() else return @sittings
+  for way in @ways_to_meet(need) {
+    if way.completed() is some(sittings) { return sittings }
+  }
+
+  none
+}
+
+// This follows the longest chain of prerequisites first, since that's what forces passes apart. In
+// other orders, a hopeless draft can take hundreds of times as long to rule out.
+fn Draft.unmet_need(self) -> Need? {
+  for position, sitting in reverse @sittings {
+    prerequisites = @exam(sitting.exam).prerequisites
+    if prerequisites.last_where(name => not @has_gained(name, sitting.date)) is some(exam) {
+      return Need { exam, purpose: :sitting(position) }
+    }
+  }
+
+  day = @award_day()
+  Need {
+    exam: try @standing.programme.required.last_where(name => not @holds(name, day)),
+    purpose: :award,
+  }
+}
+
+fn Draft.holds(self, name: Str, day: Date) -> Bool {
+  @standing.has_valid_pass(name, day)
+    or @sittings.any(
+      sat => sat.exam == name and sat.date <= day <= @exam(name).pass_valid_until(sat.date)
+    )
+}
+
+fn Draft.has_gained(self, name: Str, day: Date) -> Bool {
+  @standing.meets_prerequisite(name, day)
+    or @sittings.any(
+      sat => sat.exam == name and sat.date < day <= @exam(name).pass_valid_until(sat.date)
+    )
+}
+
+// A need can share a pass that's in the draft, or have its own. With no limit, sharing gains
+// nothing.
+fn Draft.ways_to_meet(self, need: Need) -> List<Draft> {
+  var ways = List<Draft>()
+  if @exam(need.exam).attempt_limit is some(limit) {
+    for position, sitting in @sittings {
+      if sitting.exam == need.exam and (copy self).linked(position, need.purpose) is some(way) {
+        ways.push(way)
+      }
+    }
+
+    planned = @sittings.count(sitting => sitting.exam == need.exam)
+    if @standing.progress(need.exam).attempts + planned >= limit { return ways }
+  }
+
+  date = @calendar[need.exam].first() else return ways
+  longer = Draft { ..self, sittings: @sittings + [Sitting { exam: need.exam, date }] }
+  if longer.linked(@sittings.size, need.purpose) is some(way) { ways.push(way) }
+  ways
+}
+
+// Adds a link, and puts sittings off until all the links hold. Returns none if the dates run out.
+fn Draft.linked(take self, position: Size, purpose: Purpose) -> Draft? {
+  var draft = self
+  draft.links.push(Link { position, purpose })
+  loop {
+    before = copy draft.sittings
+    for link in copy draft.links {
+      if not draft.keep(link) { return none }
+    }
+
+    if draft.sittings == before { return draft }
+  }
+}
+
+// Sees that the linked pass lasts long enough, and comes before any sitting that needs it.
+fn Draft.keep(edit self, link: Link) -> Bool {
+  exam = @standing.programme.exams[@sittings[link.position].exam]
+  day = if link.purpose is :sitting(next) { @sittings[next].date } else { @award_day() }
+  if not @put_off(link.position, date => exam.pass_valid_until(date) >= day) { return false }
+
+  :sitting(next) = link.purpose else return true
+  gained = @sittings[link.position].date
+  @put_off(next, date => date > gained)
+}
+
+// Returns false if no sitting of that exam is late enough.
+fn Draft.put_off(edit self, position: Size, is_late_enough: fn(Date) -> Bool) -> Bool {
+  if is_late_enough(@sittings[position].date) { return true }
+
+  dates = @calendar[@sittings[position].exam]
+  first = dates.get(dates.partition_point(date => not is_late_enough(date))) else return false
+  @sittings[position].date = first
+  true
+}
