@@ -207,7 +207,7 @@ fn World.can_qualify_despite(self, reason: Reason) -> Bool {
   rules = @standing.programme
 
   // Histories that leave her with the same passes and attempts are only followed once.
-  var histories: List<List<Entry>> = [@history], seen = Set<List<(Date?, Int)>>()
+  var histories: List<List<Entry>> = [@history], seen = Set<List<(Date?, Bool, Int)>>()
   for date in worlds.dates.filter(date => date >= @standing.today) {
     for name, exam in rules.exams {
       if not exam.sittings.has(date) or not reason.leaves(name, date) { continue }
@@ -223,15 +223,16 @@ fn World.can_qualify_despite(self, reason: Reason) -> Bool {
   false
 }
 
-fn position(standing: Standing) -> List<(Date?, Int)> {
+// A renewed pass opens today's sittings, and one that was regained today doesn't.
+fn position(standing: Standing) -> List<(Date?, Bool, Int)> {
   standing.programme.exams.map((name, exam) => {
     progress = standing.progress(name)
-    (progress.pass?.until, if exam.attempt_limit is none { 0 } else { progress.attempts })
+    attempts = if exam.attempt_limit is none { 0 } else { progress.attempts }
+    (progress.pass?.until, standing.meets_prerequisite(name, standing.today), attempts)
   })
 }
 
-test "she's told of repeats exactly when they'd do, and whether she has the attempts" (seed: u64) {
-  set_time_limit(120s)
+fn check_repeats(seed: u64) {
   var rng = random.new(seed)
   for world in [draw_world(edit rng), draw_chain_world(edit rng)] {
     unlimited = world.eased(world.first_stay_ends, exam => {
@@ -248,4 +249,13 @@ test "she's told of repeats exactly when they'd do, and whether she has the atte
         == (reason.obstacle is :needs_repeats | :too_few_attempts)
     }
   }
+}
+
+test "she's told of repeats exactly when they'd do, and whether she has the attempts" (seed: u64) {
+  set_time_limit(120s)
+  check_repeats(seed)
+}
+
+test "repeats can renew a pass on the day of a sitting that needs it" {
+  check_repeats(15334948482146205999)
 }
