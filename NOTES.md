@@ -42,7 +42,8 @@ SPEC.md is a brief, so these were decided here. The owner may want them otherwis
 - A past sitting with no entry counts as one that she didn't enter, even if its result is awaited. A
   sitting today is open until it has an entry.
 - Different exams may be sat on the same day. That day's exemptions count first, then its passes,
-  and then its failures.
+  and then its failures. So a near miss today extends a pass that she has yet to gain today, and her
+  routes allow for that.
 - A failed voluntary retake uses an attempt and starts the wait. A passed one renews the pass, unless
   the one that she holds lasts longer.
 - A near miss extends an exemption as it does a pass. A failure with no `missed_by` is no near miss.

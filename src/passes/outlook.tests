@@ -1,5 +1,5 @@
 import random { Rng }
-import ./programme { Programme }
+import ./programme { NearMiss, Programme }
 import ./repeats { Sitting }
 import ./samples { candidate, day, days, entry, language, nursing }
 import ./standing { Entry }
@@ -39,6 +39,25 @@ test "with no route, she's still told of the expiries that she's up against" {
 
   expect of(candidate([language, nursing], "2027-12-31")).last_chances
     == [chance("2027-12-05", "language", :blocked(:stay_ends("language")))]
+}
+
+test "a sitting today is in time if today's near miss would extend its pass" {
+  near_miss = NearMiss { within_points: 5, months: 6, extends_passes: ["language"] }
+  exams = [
+    Exam { name: "language", sittings: days("2027-01-08 2027-02-01 2027-03-01"), valid_months: 1 },
+    Exam { name: "nursing", sittings: days("2027-01-08 2027-06-01"), near_miss },
+  ]
+  expect of(candidate(exams, "2028-06-14", [entry("2027-01-08", "nursing", :failed(5))])).prospect
+    == :on_course([
+      Stage { exam: "language", sittings: days("2027-01-08") },
+      Stage { exam: "nursing", sittings: days("2027-06-01") },
+    ])
+  expect of(candidate(exams, "2028-06-14", [entry("2027-01-08", "nursing", :failed(6))])).prospect
+    == :off_course(:no_sitting_listed("language"))
+
+  // This is the world in which that was first missed.
+  var rng = random.new(15373292053280616150)
+  for _ in 0..5 { check_against_every_route(draw_world(edit rng)) }
 }
 
 test "a qualified nurse has no last chances" {

@@ -44,7 +44,7 @@ pub spec fn stays_valid(standing: Standing, plan: Plan, name: Str, day: Date) ->
 }
 
 pub spec fn lasts_until(standing: Standing, name: Str, sat: Date, day: Date) -> Bool {
-  standing.programme.exams.get(name) is some(exam) and day <= exam.pass_valid_until(sat)
+  standing.programme.exams.get(name) is some(exam) and day <= standing.next_pass_end(exam, sat)
 }
 
 // `later` has each of this plan's exams, and none of them any sooner.

@@ -16,12 +16,7 @@ pub fn reachable(standing: Standing, calendar: Calendar) -> Calendar {
   for name, exam in standing.programme.exams {
     passed[name] = calendar[name].filter(date => exam.prerequisites.all(prerequisite => {
       standing.meets_prerequisite(prerequisite, date)
-        or covers(
-          standing.programme.exams[prerequisite],
-          passed[prerequisite],
-          sat => sat < date,
-          date,
-        )
+        or covers(standing, prerequisite, passed[prerequisite], sat => sat < date, date)
     }))
   }
 
@@ -32,14 +27,22 @@ pub fn reachable(standing: Standing, calendar: Calendar) -> Calendar {
 pub fn would_qualify(standing: Standing, passed: Calendar) -> Bool {
   passed.any((_, dates) => dates.any(date => standing.programme.required.all(name => {
     standing.has_valid_pass(name, date)
-      or covers(standing.programme.exams[name], passed[name], sat => sat <= date, date)
+      or covers(standing, name, passed[name], sat => sat <= date, date)
   })))
 }
 
-// Says whether the latest of these passes that's early enough is still valid on `date`.
-fn covers(exam: Exam, passed: [Date], is_early_enough: fn(Date) -> Bool, date: Date) -> Bool {
+// Says whether one of these passes is early enough, and still valid on `date`. The latest lasts
+// longest, unless the first is today's and is extended.
+fn covers(
+  standing: Standing,
+  name: Str,
+  passed: [Date],
+  is_early_enough: fn(Date) -> Bool,
+  date: Date,
+) -> Bool {
+  exam = standing.programme.exams[name]
   passed[..passed.partition_point(is_early_enough)].last() is some(latest)
-    and exam.pass_valid_until(latest) >= date
+    and [latest, passed[0]].any(sat => standing.next_pass_end(exam, sat) >= date)
 }
 
 // Returns passes that would qualify her and that she has the attempts for, if there are any.
@@ -100,14 +103,14 @@ fn Draft.unmet_need(self) -> Need? {
 fn Draft.holds(self, name: Str, day: Date) -> Bool {
   @standing.has_valid_pass(name, day)
     or @sittings.any(
-      sat => sat.exam == name and sat.date <= day <= @exam(name).pass_valid_until(sat.date)
+      sat => sat.exam == name and sat.date <= day <= @standing.next_pass_end(@exam(name), sat.date)
     )
 }
 
 fn Draft.has_gained(self, name: Str, day: Date) -> Bool {
   @standing.meets_prerequisite(name, day)
     or @sittings.any(
-      sat => sat.exam == name and sat.date < day <= @exam(name).pass_valid_until(sat.date)
+      sat => sat.exam == name and sat.date < day <= @standing.next_pass_end(@exam(name), sat.date)
     )
 }
 
@@ -148,9 +151,10 @@ fn Draft.linked(take self, position: Size, purpose: Purpose) -> Draft? {
 
 // Sees that the linked pass lasts long enough, and comes before any sitting that needs it.
 fn Draft.keep(edit self, link: Link) -> Bool {
-  exam = @standing.programme.exams[@sittings[link.position].exam]
+  standing = @standing
+  exam = standing.programme.exams[@sittings[link.position].exam]
   day = if link.purpose is :sitting(next) { @sittings[next].date } else { @award_day() }
-  if not @put_off(link.position, date => exam.pass_valid_until(date) >= day) { return false }
+  if not @put_off(link.position, date => standing.next_pass_end(exam, date) >= day) { return false }
 
   :sitting(next) = link.purpose else return true
   gained = @sittings[link.position].date
@@ -159,10 +163,12 @@ fn Draft.keep(edit self, link: Link) -> Bool {
 
 // Returns false if no sitting of that exam is late enough.
 fn Draft.put_off(edit self, position: Size, is_late_enough: fn(Date) -> Bool) -> Bool {
-  if is_late_enough(@sittings[position].date) { return true }
+  planned = @sittings[position].date
+  if is_late_enough(planned) { return true }
 
   dates = @calendar[@sittings[position].exam]
-  first = dates.get(dates.partition_point(date => not is_late_enough(date))) else return false
+  first = dates.get(dates.partition_point(date => date <= planned or not is_late_enough(date)))
+    else return false
   @sittings[position].date = first
   true
 }

@@ -278,14 +278,15 @@ fn Route.keep_valid(edit self, name: Str, date: Date) {
   if @standing.has_valid_pass(name, date) { return }
   exam = copy @exam(name)
   proof programme.later_pass_ends_no_earlier(exam)
-  @choose(name, sitting => exam.pass_valid_until(sitting) >= date)
+  standing = @standing
+  @choose(name, sitting => standing.next_pass_end(exam, sitting) >= date)
 }
 
 // Puts the exam in the route at its first sitting that's late enough, unless it's there already.
 fn Route.choose(edit self, name: Str, is_late_enough: fn(Date) -> Bool) {
   proved require every date: Date {
     every later: Date {
-      if date <= later and is_late_enough(date) { is_late_enough(later) }
+      if @standing.today < date <= later and is_late_enough(date) { is_late_enough(later) }
     }
   }
 
@@ -300,7 +301,16 @@ fn Route.choose(edit self, name: Str, is_late_enough: fn(Date) -> Bool) {
   if @sittings.get(name) is some(chosen) and is_late_enough(chosen) { return }
 
   dates = @calendar[name]
-  if dates.get(dates.partition_point(date => not is_late_enough(date))) is some(date) {
+
+  // A sitting today may do where the next ones wouldn't, so it's kept out of the binary search.
+  first_will_do = not @sittings.has(name) and dates.first() is some(first) and is_late_enough(first)
+  at = if first_will_do {
+    0
+  } else {
+    dates.partition_point(date => date == @standing.today or not is_late_enough(date))
+  }
+
+  if dates.get(at) is some(date) {
     @sittings[name] = date
     return
   }

@@ -33,6 +33,7 @@ pub type Standing {
   pub readonly stay_ends: Date,  // This includes the extensions that she has earned.
   pub readonly awarded: Date? = none,
   by_exam: Map<Text, Progress> = Map(),
+  earned_today: List<NearMiss> = [],
 }
   // However her history went, she has never used more attempts than an exam allows.
   claim every name, progress in @by_exam {
@@ -190,6 +191,21 @@ pub fn Standing.has_valid_pass(self, exam: Str, date: Date) -> Bool {
 // A pass opens the next stage from the day after it was gained.
 pub fn Standing.meets_prerequisite(self, prerequisite: Str, sitting: Date) -> Bool {
   @progress(prerequisite).pass is some(pass) and pass.since < sitting <= pass.until
+}
+
+// Returns the last day of the pass that she'd gain at a sitting that's still to come. A pass today
+// would count before today's near misses, which would extend it, so it may outlast a later one.
+pub fn Standing.next_pass_end(self, exam: Exam, sitting: Date) -> Date {
+  claim never panics
+  claim sitting == @today or result == exam.pass_valid_until(sitting)
+
+  var end = exam.pass_valid_until(sitting)
+  if sitting != @today { return end }
+  for rule in @earned_today {
+    if rule.extends_passes.has(exam.name) { end = periods.extended(end, rule.months) }
+  }
+
+  end
 }
 
 pub fn Standing.has_attempt_left(self, exam: Exam) -> Bool {
@@ -361,7 +377,11 @@ fn Standing.record(edit self, entry: Entry) {
 
   earned = @extension_earned(exam, entry)
   @by_exam[entry.exam] = @progress(entry.exam).after(exam, entry)
-  if earned is some(rule) { @extend(rule, entry) }
+  if earned is some(rule) {
+    @extend(rule, entry)
+    if entry.date == @today { @earned_today.push(rule) }
+  }
+
   if @awarded is none and @programme.required.all(name => @has_valid_pass(name, entry.date)) {
     @awarded = entry.date
   }
