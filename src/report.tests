@@ -37,6 +37,14 @@ test "a second pass is suggested only to a nurse who has the attempts for it" {
   }
 }
 
+test "a stay that's over, and an exam that's no longer held, are given as reasons" {
+  expect page_for([language], "2027-01-07")
+    .ends_with("was found: the stay ended on 2027-01-07, too soon for language.\n")
+  expect page_for([Exam { ..language, sittings: days("2025-07-06") }], "2027-01-08").ends_with(
+    "no sitting listed\nNo route to Nurse was found: no sitting of language is listed that would do.\n"
+  )
+}
+
 test "results after today are pointed out" {
   expect page_for([language], "2027-12-31", [entry("2027-07-04", "language", :passed)])
     .contains("\nNot counted yet: 1 later result.\n")

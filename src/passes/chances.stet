@@ -15,6 +15,7 @@ spec fn is_stage(standing: Standing, stage: Stage) -> Bool {
 
 // Some route takes this sitting and avoids the loss, and no route that lets it go by does.
 spec fn is_last_chance(standing: Standing, chance: LastChance) -> Bool {
+  if chance.loss is :blocked(obstacle) and not obstacle.applies_to(standing) { return false }
   (any plan: Plan {
     is_route(standing, plan)
       and plan.get(chance.exam) == chance.date

@@ -27,7 +27,9 @@ pub fn of(standing: Standing) -> Outlook {
   claim match result.prospect {
     :qualified(date) => standing.awarded == date and result.last_chances.is_empty()
     :on_course(_) => standing.awarded is none and any plan: Plan { is_route(standing, plan) }
-    :off_course(_) => standing.awarded is none and every plan: Plan { not is_route(standing, plan) }
+    :off_course(obstacle) => standing.awarded is none
+      and obstacle.applies_to(standing)
+      and every plan: Plan { not is_route(standing, plan) }
   }
 
   // If she passes at a last chance she's still in time, and if she lets it go by, its loss follows.

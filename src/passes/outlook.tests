@@ -251,30 +251,79 @@ fn position(standing: Standing) -> List<(Date?, Bool, Int)> {
   })
 }
 
-fn check_repeats(seed: u64) {
-  var rng = random.new(seed)
-  for world in [draw_world(edit rng), draw_chain_world(edit rng)] {
-    unlimited = world.eased(world.first_stay_ends, exam => {
-      if world.standing.has_attempt_left(exam) {
-        Exam { ..exam, attempt_limit: none }
-      } else {
-        exam
-      }
-    })
+fn check_repeats(world: World) {
+  unlimited = world.eased(world.first_stay_ends, exam => {
+    if world.standing.has_attempt_left(exam) { Exam { ..exam, attempt_limit: none } } else { exam }
+  })
 
-    for reason in world.reasons() {
-      expect world.can_qualify_despite(reason) == (reason.obstacle is :needs_repeats)
-      expect unlimited.can_qualify_despite(reason)
-        == (reason.obstacle is :needs_repeats | :too_few_attempts)
-    }
+  for reason in world.reasons() {
+    expect world.can_qualify_despite(reason) == (reason.obstacle is :needs_repeats)
+    expect unlimited.can_qualify_despite(reason)
+      == (reason.obstacle is :needs_repeats | :too_few_attempts)
   }
 }
 
 test "she's told of repeats exactly when they'd do, and whether she has the attempts" (seed: u64) {
   set_time_limit(120s)
-  check_repeats(seed)
+  var rng = random.new(seed)
+  for world in [draw_world(edit rng), draw_chain_world(edit rng)] { check_repeats(world) }
 }
 
 test "repeats can renew a pass on the day of a sitting that needs it" {
-  check_repeats(15334948482146205999)
+  var rng = random.new(15334948482146205999)
+  for world in [draw_world(edit rng), draw_chain_world(edit rng)] { check_repeats(world) }
+}
+
+// Returns the routes that she'd have, once the reason applies.
+fn World.routes_despite(self, reason: Reason) -> List<Plan> {
+  @every_route().filter(plan => plan.all((exam, date) => reason.leaves(exam, date)))
+}
+
+// Takes away every obstacle at once, and expects each route that opens to need this one gone.
+fn check_reasons(world: World) {
+  standing = world.standing
+  extra = days("2028-04-01 2028-04-02 2028-04-03")
+  free = world.eased(day("2030-01-01"), exam => Exam { ..exam, attempt_limit: none })
+  with_more_dates =
+    free.eased(free.first_stay_ends, exam => Exam { ..exam, sittings: exam.sittings + extra })
+  for reason in world.reasons() {
+    match reason.obstacle {
+      :no_attempts_left(name) => {
+        expect standing.programme.exams[name].attempt_limit == standing.progress(name).attempts
+        for plan in with_more_dates.routes_despite(reason) { expect plan.has(name) }
+      }
+      :stay_ends(name) => {
+        for plan in with_more_dates.routes_despite(reason) {
+          expect plan[name] > standing.stay_ends
+        }
+      }
+      :no_sitting_listed(name) => {
+        expect free.routes_despite(reason).is_empty()
+        for plan in with_more_dates.routes_despite(reason) { expect extra.has(plan[name]) }
+      }
+      :needs_repeats | :too_few_attempts => expect world.routes_despite(reason).is_empty()
+    }
+  }
+}
+
+test "what's said to be in her way really is, with no route or after a final chance" (seed: u64) {
+  set_time_limit(120s)
+  var rng = random.new(seed)
+  check_reasons(draw_world(edit rng))
+}
+
+// She has narrowly failed one exam today, and may still sit another.
+fn World.is_between_sittings(self) -> Bool {
+  today = @standing.today
+  @history.any(done => done.date == today and done.outcome == :failed(2))
+    and @standing.programme.exams.any((_, exam) => @standing.refusal(exam, today) is none)
+}
+
+test "the outlook is right on the day of a near miss too" (seed: u64) {
+  set_time_limit(120s)
+  var rng = random.new(seed), world = draw_world(edit rng)
+  while not world.is_between_sittings() { world = draw_world(edit rng) }
+  check_against_every_route(world)
+  check_repeats(world)
+  check_reasons(world)
 }

@@ -12,10 +12,26 @@ import ./standing { Standing }
 
 pub type Obstacle =
   | no_attempts_left(exam: Text)
-  | stay_ends(exam: Text)  // A sitting that would do is listed, but it's after her stay.
+  | stay_ends(exam: Text)  // Any sitting that would do is after her stay.
   | no_sitting_listed(exam: Text)  // More dates in the programme might open a route.
   | needs_repeats  // She can finish, but only by passing one exam two or more times from here.
   | too_few_attempts  // Such repeats would do, but her attempt limits rule them out.
+
+// What an obstacle says of her attempts, her stay and the listed sittings is so.
+pub spec fn Obstacle.applies_to(self, standing: Standing) -> Bool {
+  exams = standing.programme.exams
+  match self {
+    :no_attempts_left(name) => exams.get(name) is some(exam) and not standing.has_attempt_left(exam)
+    :stay_ends(name) => exams.get(name) is some(exam)
+      and standing.has_attempt_left(exam)
+      and (standing.today > standing.stay_ends
+        or any date in exam.sittings { date > standing.stay_ends })
+    :no_sitting_listed(name) => exams.get(name) is some(exam)
+      and standing.has_attempt_left(exam)
+      and standing.today <= standing.stay_ends
+    :needs_repeats | :too_few_attempts => true  // These are only tested.
+  }
+}
 
 pub type Route {
   pub readonly standing: read Standing,
@@ -35,6 +51,7 @@ spec fn is_open(standing: Standing, name: Str, date: Date) -> Bool {
 
 // Fails with an Obstacle if there's no route.
 pub fn earliest(standing: Standing) -> Route {
+  claim if fails obstacle { obstacle.applies_to(standing) }
   claim if succeeds {
     identical(result.standing, standing) and is_route(standing, result.sittings)
   }
@@ -70,6 +87,7 @@ pub fn earliest(standing: Standing) -> Route {
 // Returns the earliest route that's left if she lets this one's sitting of `exam` go by.
 pub fn Route.after_missing(take self, exam: Str) -> Route {
   require @sittings.has(exam)
+  claim if fails obstacle { obstacle.applies_to(@standing) }
   claim if succeeds {
     identical(result.standing, @standing) and is_route(@standing, result.sittings)
   }
@@ -154,6 +172,7 @@ fn Route.exam(self, name: Str) -> read Exam { @standing.programme.exams[name] }
 
 fn Route.settle(edit self) {
   claim @is_postponed(old self)
+  claim if fails obstacle { obstacle.applies_to(@standing) }
   claim if succeeds { is_route(@standing, @sittings) }
   claim every plan: Plan {
     if (old self).leads_to(plan) { succeeds and @leads_to(plan) }
@@ -221,6 +240,7 @@ fn Route.prepare_all(edit self, exam: Str, date: Date) {
   }
 
   claim @is_postponed(old self)
+  claim if fails obstacle { obstacle.applies_to(@standing) }
   claim if succeeds and is_no_later(@sittings, old @sittings) and @sittings.get(exam) == date {
     plans.is_prepared(@standing, old @sittings, exam, date)
   }
@@ -245,6 +265,7 @@ fn Route.prepare(edit self, exam: Str, date: Date, prerequisite: Str) {
   }
 
   claim @is_postponed(old self)
+  claim if fails obstacle { obstacle.applies_to(@standing) }
   claim if succeeds and is_no_later(@sittings, old @sittings) and @sittings.get(exam) == date {
     plans.has_gained(@standing, @sittings, prerequisite, date)
   }
@@ -268,6 +289,7 @@ fn Route.prepare(edit self, exam: Str, date: Date, prerequisite: Str) {
 // Sees that she holds, or will gain, a pass in this exam that doesn't expire before `date`.
 fn Route.keep_valid(edit self, name: Str, date: Date) {
   claim @is_postponed(old self)
+  claim if fails obstacle { obstacle.applies_to(@standing) }
   claim if succeeds { plans.stays_valid(@standing, @sittings, name, date) }
   claim every plan: Plan {
     if (old self).leads_to(plan) and plans.stays_valid(@standing, plan, name, date) {
@@ -291,6 +313,7 @@ fn Route.choose(edit self, name: Str, is_late_enough: fn(Date) -> Bool) {
   }
 
   claim @is_postponed(old self)
+  claim if fails obstacle { obstacle.applies_to(@standing) }
   claim if succeeds { @sittings.get(name) is some(date) and is_late_enough(date) }
   claim every plan: Plan {
     if (old self).leads_to(plan) and plan.get(name) is some(date) and is_late_enough(date) {
