@@ -1,6 +1,6 @@
 import random { Rng }
+import ./plans { Sitting }
 import ./programme { NearMiss, Programme }
-import ./repeats { Sitting }
 import ./samples { candidate, day, days, entry, language, nursing }
 import ./standing { Entry }
 import ./worlds

@@ -53,3 +53,39 @@ pub spec fn is_no_later(plan: Plan, later: Plan) -> Bool {
     if plan.get(name) is some(date) { later.get(name) is some(other) and date <= other }
   }
 }
+
+pub data Sitting { exam: Text, date: Date }
+
+// Like a route, except that it can have an exam as often as she has attempts left for it.
+pub spec fn is_route_with_repeats(standing: Standing, sittings: [Sitting]) -> Bool {
+  is_within_limits(standing, sittings)
+    and (every sitting in sittings {
+      may_enter(standing, sitting.exam, sitting.date)
+        and is_prepared_by(standing, sittings, sitting)
+    })
+    and any day: Date { all_hold_on(standing, sittings, day) }
+}
+
+pub spec fn is_within_limits(standing: Standing, sittings: [Sitting]) -> Bool {
+  every name, exam in standing.programme.exams {
+    if exam.attempt_limit is some(limit) {
+      standing.progress(name).attempts + sittings.count(sitting => sitting.exam == name) <= limit
+    }
+  }
+}
+
+pub spec fn is_prepared_by(standing: Standing, sittings: [Sitting], next: Sitting) -> Bool {
+  standing.programme.exams.get(next.exam) is some(exam) and every name in exam.prerequisites {
+    standing.meets_prerequisite(name, next.date) or any sat in sittings {
+      sat.exam == name and sat.date < next.date and lasts_until(standing, name, sat.date, next.date)
+    }
+  }
+}
+
+pub spec fn all_hold_on(standing: Standing, sittings: [Sitting], day: Date) -> Bool {
+  every name in standing.programme.required {
+    standing.has_valid_pass(name, day) or any sat in sittings {
+      sat.exam == name and sat.date <= day and lasts_until(standing, name, sat.date, day)
+    }
+  }
+}

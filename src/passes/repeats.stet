@@ -1,17 +1,24 @@
 // A short-lived pass may be needed at two stages that no one sitting can cover. There's then no
 // route, but she may still finish by passing an exam more than once. This finds out if she can.
 import time { Date }
+import ./plans { Sitting }
 import ./programme { Exam }
 import ./standing { Standing }
 
 // For each exam, the sittings that she could enter if she had its prerequisites, in order.
 pub type Calendar = Map<Text, List<Date>>
 
-pub data Sitting { exam: Text, date: Date }
+pub spec fn is_calendar_of(standing: Standing, calendar: Calendar) -> Bool {
+  every name, dates in calendar {
+    every date in dates { plans.may_enter(standing, name, date) }
+  }
+}
 
 // Returns the sittings that she'd have the prerequisites for, if she passed every one that she
 // could.
 pub fn reachable(standing: Standing, calendar: Calendar) -> Calendar {
+  claim if is_calendar_of(standing, calendar) { is_calendar_of(standing, result) }
+
   var passed = Calendar()
   for name, exam in standing.programme.exams {
     passed[name] = calendar[name].filter(date => exam.prerequisites.all(prerequisite => {
@@ -50,6 +57,9 @@ fn covers(
 // There are far too many sets of dates to try. So this only chooses which needs share a pass, and
 // the dates follow from that: as in a route, each is put off just as far as it has to be.
 pub fn within_limits(standing: Standing, calendar: Calendar) -> List<Sitting>? {
+  proved require is_calendar_of(standing, calendar)
+  claim if result is some(sittings) { plans.is_route_with_repeats(standing, sittings) }
+
   Draft { standing, calendar }.completed()
 }
 
@@ -61,12 +71,14 @@ data Need { exam: Text, purpose: Purpose }
 // The pass from the sitting at this position has been chosen for this purpose.
 data Link { position: Size, purpose: Purpose }
 
-data Draft {
+type Draft {
   standing: read Standing,
   calendar: read Calendar,
   sittings: List<Sitting> = [],
   links: List<Link> = [],
 }
+  claim is_calendar_of(@standing, @calendar), plans.is_within_limits(@standing, @sittings)
+  claim every sitting in @sittings { plans.may_enter(@standing, sitting.exam, sitting.date) }
 
 fn Draft.exam(self, name: Str) -> read Exam { @standing.programme.exams[name] }
 
@@ -75,6 +87,8 @@ fn Draft.award_day(self) -> Date {
 }
 
 fn Draft.completed(self) -> List<Sitting>? {
+  claim if result is some(sittings) { plans.is_route_with_repeats(@standing, sittings) }
+
   need = @unmet_need() else return @sittings
   for way in @ways_to_meet(need) {
     if way.completed() is some(sittings) { return sittings }
@@ -86,6 +100,8 @@ fn Draft.completed(self) -> List<Sitting>? {
 // This follows the longest chain of prerequisites first, since that's what forces passes apart. In
 // other orders, a hopeless draft can take hundreds of times as long to rule out.
 fn Draft.unmet_need(self) -> Need? {
+  claim if result is none { plans.is_route_with_repeats(@standing, @sittings) }
+
   for position, sitting in reverse @sittings {
     prerequisites = @exam(sitting.exam).prerequisites
     if prerequisites.last_where(name => not @has_gained(name, sitting.date)) is some(exam) {
@@ -117,6 +133,8 @@ fn Draft.has_gained(self, name: Str, day: Date) -> Bool {
 // A need can share a pass that's in the draft, or have its own. With no limit, sharing gains
 // nothing.
 fn Draft.ways_to_meet(self, need: Need) -> List<Draft> {
+  claim every way in result { identical(way.standing, @standing) }
+
   var ways = List<Draft>()
   if @exam(need.exam).attempt_limit is some(limit) {
     for position, sitting in @sittings {
@@ -137,6 +155,8 @@ fn Draft.ways_to_meet(self, need: Need) -> List<Draft> {
 
 // Adds a link, and puts sittings off until all the links hold. Returns none if the dates run out.
 fn Draft.linked(take self, position: Size, purpose: Purpose) -> Draft? {
+  claim if result is some(draft) { identical(draft.standing, @standing) }
+
   var draft = self
   draft.links.push(Link { position, purpose })
   loop {

@@ -29,7 +29,10 @@ pub spec fn Obstacle.applies_to(self, standing: Standing) -> Bool {
     :no_sitting_listed(name) => exams.get(name) is some(exam)
       and standing.has_attempt_left(exam)
       and standing.today <= standing.stay_ends
-    :needs_repeats | :too_few_attempts => true  // These are only tested.
+    :needs_repeats => any sittings: List<plans.Sitting> {
+      plans.is_route_with_repeats(standing, sittings)
+    }
+    :too_few_attempts => true  // This one is only tested.
   }
 }
 

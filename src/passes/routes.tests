@@ -1,3 +1,4 @@
+import ./programme { NearMiss }
 import ./samples { candidate, day, days, entry, language, nursing }
 import ./standing { Entry }
 
@@ -80,4 +81,15 @@ test "repeats are suggested only if she has an attempt for each" {
   ] {
     expect earliest(standing) fails :too_few_attempts
   }
+}
+
+test "repeats can start from a pass today that today's near miss would extend" {
+  near_miss = NearMiss { within_points: 5, months: 6, extends_passes: ["language"] }
+  exams = [
+    Exam { name: "language", sittings: days("2027-01-08 2027-02-01 2028-02-01"), valid_months: 1 },
+    Exam { name: "theory", sittings: days("2027-01-08 2028-02-14"), near_miss },
+    Exam { name: "nursing", sittings: days("2027-06-01"), prerequisites: ["language"] },
+  ]
+  standing = candidate(exams, "2029-12-31", [entry("2027-01-08", "theory", :failed(5))])
+  expect earliest(standing) fails :needs_repeats
 }
