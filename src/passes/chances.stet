@@ -13,6 +13,10 @@ spec fn is_stage(standing: Standing, stage: Stage) -> Bool {
   }
 }
 
+spec fn starts_stage(stages: [Stage], exam: Str, date: Date) -> Bool {
+  any stage in stages { stage.exam == exam and stage.sittings.first() == date }
+}
+
 // Some route takes this sitting and avoids the loss, and no route that lets it go by does.
 spec fn is_last_chance(standing: Standing, chance: LastChance) -> Bool {
   if chance.loss is :blocked(obstacle) and not obstacle.applies_to(standing) { return false }

@@ -44,6 +44,13 @@ pub fn of(standing: Standing) -> Outlook {
     }
   }
 
+  // No stage is left out: passing each at its first sitting is a route.
+  claim if result.prospect is :on_course(stages) {
+    any plan: Plan {
+      is_route(standing, plan) and every name, date in plan { starts_stage(stages, name, date) }
+    }
+  }
+
   // With no route, a last chance is an open sitting that's the exam's last before something runs
   // out. It doesn't promise that she can qualify.
   claim if result.prospect is :off_course(_) {
@@ -69,6 +76,10 @@ pub fn of(standing: Standing) -> Outlook {
       is_stage(standing, stage) and has_final_chance(chances, stage.exam)
     }
 
+    invariant every done, date in route.sittings {
+      _rest.has(done) or starts_stage(stages, done, date)
+    }
+
     if route.sittings.has(name) { stages.push(follow(standing, route, name, edit chances)) }
   }
 
@@ -90,6 +101,7 @@ fn follow(
   }
 
   proved require every chance in chances { is_last_chance(standing, chance) }
+  claim result.sittings.first() == earliest.sittings.get(exam)
   claim result.exam == exam and is_stage(standing, result)
   claim every chance in chances { is_last_chance(standing, chance) }
   claim (old chances).is_prefix_of(chances) and has_final_chance(chances, exam)
@@ -100,6 +112,7 @@ fn follow(
     invariant every date in sittings { is_in_time(standing, exam, date) }
     invariant every chance in chances { is_last_chance(standing, chance) }
     invariant (old chances).is_prefix_of(chances)
+    invariant (sittings.first() else route.sittings.get(exam)) == (old earliest).sittings.get(exam)
     invariant every plan: Plan {
       if is_route(standing, plan) and not route.leads_to(plan) {
         plan.get(exam) is some(missed)
