@@ -301,9 +301,9 @@ fn Route.keep_valid(edit self, name: Str, date: Date) {
   }
 
   if @standing.has_valid_pass(name, date) { return }
-  exam = copy @exam(name)
-  proof programme.later_pass_ends_no_earlier(exam)
   standing = @standing
+  exam = standing.programme.exams[name]
+  proof programme.later_pass_ends_no_earlier(exam)
   @choose(name, sitting => standing.next_pass_end(exam, sitting) >= date)
 }
 
