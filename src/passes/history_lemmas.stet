@@ -16,27 +16,16 @@ proof fn award_after_entry(rules: Programme, entries: [Entry], at: Int, was: Dat
 
   claim is_award_day(rules, entries[..at + 1], now)
 
-  before = entries[..at]
   after = entries[..at + 1]
   date = entries[at].date
+
+  // The new entry changes nothing about earlier days, and counts on all the rest.
   prove every day: Date {
-    if day < date { through(after, day) == through(before, day) }
+    if day < date { through(after, day) == through(entries[..at], day) }
   }
 
   prove every day: Date {
     if day >= date { through(after, day) == after }
-  }
-
-  prove through(before, date) == before
-  prove if all_last_until(rules, before, date) { all_last_until(rules, after, date) }
-  prove every day: Date {
-    if day < date {
-      was_complete_on(rules, after, day) == was_complete_on(rules, before, day)
-    }
-  }
-
-  prove every day: Date {
-    if day >= date and was_complete_on(rules, after, day) { all_last_until(rules, after, date) }
   }
 }
 
@@ -67,8 +56,6 @@ proof fn remembers_on_later_day(standing: Standing, entries: [Entry], date: Date
 
   claim standing.remembers(entries, later)
 
-  unfold standing.remembers(entries, date)
-  unfold standing.remembers(entries, later)
   prove if date < later { up_to(entries, later) == entries }
 }
 

@@ -71,7 +71,6 @@ pub fn of(standing: Standing) -> Outlook {
 
   var stages = List<Stage>(), chances = List<LastChance>()
   for name, _ in standing.programme.exams {
-    invariant every chance in chances { is_last_chance(standing, chance) }
     invariant every stage in stages {
       is_stage(standing, stage) and has_final_chance(chances, stage.exam)
     }
@@ -110,8 +109,6 @@ fn follow(
   loop {
     invariant identical(route.standing, standing), is_route(standing, route.sittings)
     invariant every date in sittings { is_in_time(standing, exam, date) }
-    invariant every chance in chances { is_last_chance(standing, chance) }
-    invariant (old chances).is_prefix_of(chances)
     invariant (sittings.first() else route.sittings.get(exam)) == (old earliest).sittings.get(exam)
     invariant every plan: Plan {
       if is_route(standing, plan) and not route.leads_to(plan) {

@@ -20,7 +20,6 @@ pub fn last_day(first: Date, months: Months) -> Date {
   proof days_are_counted_in_order()
   anniversary = first.plus_months(months) else return for_good
   if anniversary.day < first.day { return anniversary }
-  proof time.date_round_trip_from_day(time.epoch_day(anniversary) - 1)
   anniversary.plus_days(-1) else panic("the period's first day is earlier")
 }
 
@@ -31,8 +30,6 @@ pub fn extended(last: Date, months: Months) -> Date {
   claim result > last or result == for_good
   claim if last.plus_days(1) is some(next) { result == last_day(next, months) }
 
-  proof days_are_counted_in_order()
-  proof time.date_round_trip_from_day(time.epoch_day(last) + 1)
   first_added = last.plus_days(1) else return for_good
   last_day(first_added, months)
 }
@@ -52,11 +49,7 @@ pub proof fn later_start_ends_no_earlier(first: Date, later: Date, months: Month
 proof fn days_are_counted_in_order() {
   claim every a: Date {
     every b: Date { (a < b) == (time.epoch_day(a) < time.epoch_day(b)) }
-  } by {
-    time.epoch_day_is_monotonic(a, b)
   }
 
-  claim every a: Date { -719_528 <= time.epoch_day(a) <= 2_932_896 } by {
-    time.epoch_day_round_trip(a)
-  }
+  claim every a: Date { -719_528 <= time.epoch_day(a) <= 2_932_896 }
 }

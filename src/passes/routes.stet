@@ -303,6 +303,8 @@ fn Route.keep_valid(edit self, name: Str, date: Date) {
   if @standing.has_valid_pass(name, date) { return }
   standing = @standing
   exam = standing.programme.exams[name]
+
+  // This is why a binary search finds the first sitting that will do.
   proof programme.later_pass_ends_no_earlier(exam)
   @choose(name, sitting => standing.next_pass_end(exam, sitting) >= date)
 }
