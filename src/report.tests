@@ -18,6 +18,18 @@ test "a pass that can't be earned again is named with its last day" {
   )
 }
 
+test "she's warned of a retake that can't be left until she knows that she needs it" {
+  // Nursing on 2028-02-13 needs a new language pass, and its only sitting is before 2027-02-14.
+  early = Exam { ..language, sittings: days("2025-07-06 2027-01-24") }
+  expected = """
+    Last chances:
+      2027-01-24  language  after this, no sitting of nursing after 2027-02-14 is in time
+      2027-02-14  nursing   after this, the language pass ends on 2027-07-05
+      2028-02-13  nursing   after this, the stay ends on 2028-06-14, too soon for nursing
+    """
+  expect page_for([early, nursing], "2028-06-14", [language_pass]).ends_with("\n{expected}\n")
+}
+
 test "a wait is given as the reason only if nothing else is in the way" {
   slow = Exam { ..language, sittings: days("2026-12-06 2027-07-04 2027-12-05"), wait_days: 365 }
   failure = [entry("2026-12-06", "language", :failed(none))]
