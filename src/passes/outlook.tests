@@ -140,6 +140,24 @@ fn World.chances_among(self, plans: [Plan], exam: Str) -> List<(Date, List<Text>
   chances
 }
 
+// If she lets a stage's sitting go by, the routes that are left may all need another exam. This
+// returns the last sitting of each such exam that she could no longer take by then.
+fn World.sittings_gone_when_needed(self, plans: [Plan], stage: Stage) -> List<Sitting> {
+  var gone = List<Sitting>()
+  for missed in stage.sittings {
+    before = plans.filter(plan => plan[stage.exam] >= missed)
+    left = plans.filter(plan => plan[stage.exam] > missed)
+    for exam, _ in @standing.programme.exams {
+      if before.all(plan => plan.has(exam)) or not left.all(plan => plan.has(exam)) { continue }
+      if left.map(plan => plan[exam]).max() is some(date) and date <= missed {
+        gone.push(Sitting { exam, date })
+      }
+    }
+  }
+
+  gone
+}
+
 fn check_against_every_route(world: World) {
   found = of(world.standing)
   if found.prospect is :qualified(_) { return }
@@ -163,6 +181,12 @@ fn check_against_every_route(world: World) {
 
     expect chances == world.chances_among(plans, stage.exam)
   }
+
+  others = found.last_chances.filter(last => not stages.any(stage => stage.exam == last.exam))
+  expect others.map(last => Sitting { exam: last.exam, date: last.date })
+    == stages
+      .flat_map(stage => world.sittings_gone_when_needed(plans, stage))
+      .sorted_by(sitting => sitting.date)
 }
 
 test "the outlook agrees with a trial of every route" (seed: u64) {
@@ -170,6 +194,20 @@ test "the outlook agrees with a trial of every route" (seed: u64) {
 
   // Only about one world in twenty has a pass that she could lose.
   for _ in 0..5 { check_against_every_route(draw_world(edit rng)) }
+}
+
+fn World.has_pass_at_stake(self) -> Bool {
+  found = of(@standing)
+  found.prospect is :on_course(_) and found.last_chances.any(last => last.loss is :passes_expire(_))
+}
+
+test "a nurse with a pass at stake is warned of each sitting that she may come to need" (
+  seed: u64,
+) {
+  set_time_limit(120s)
+  var rng = random.new(seed), world = draw_world(edit rng)
+  while not world.has_pass_at_stake() { world = draw_world(edit rng) }
+  check_against_every_route(world)
 }
 
 test "a nurse who'd qualify by passing every sitting is never told that she can't" (seed: u64) {
