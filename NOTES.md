@@ -28,7 +28,9 @@ SPEC.md is a brief, so these were decided here. The owner may want them otherwis
    back a pass that has expired.
 6. While she has a route to the qualification, a nurse who passes at the sitting called her last
    chance is still in time, if she passes her other exams in time too. If she lets it go by, she has
-   to retake the passes that it names, or else has no route left.
+   to retake the passes that it names, or else has no route left. If a retake, or an exam that leads
+   to it, can't wait until she has let that sitting go by, it has a last chance of its own, which
+   says what she gives up without it.
 7. A nurse with no route is told so, and her last chances don't promise that she can qualify. They
    are exactly the sittings that she may take as things stand, in an exam in which she has no valid
    pass, after which something ends before that exam's next listed sitting. That's her stay, or else

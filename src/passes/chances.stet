@@ -19,6 +19,7 @@ spec fn starts_stage(stages: [Stage], exam: Str, date: Date) -> Bool {
 
 // Some route takes this sitting and avoids the loss, and no route that lets it go by does.
 spec fn is_last_chance(standing: Standing, chance: LastChance) -> Bool {
+  if chance.loss is :cuts_short(other, last) { return keeps_open(standing, chance, other, last) }
   if chance.loss is :blocked(obstacle) and not obstacle.applies_to(standing) { return false }
   (any plan: Plan {
     is_route(standing, plan)
@@ -28,6 +29,23 @@ spec fn is_last_chance(standing: Standing, chance: LastChance) -> Bool {
     and every plan: Plan {
       if is_route(standing, plan) {
         plan.get(chance.exam) is some(date) and (date <= chance.date or suffers(plan, chance.loss))
+      }
+    }
+}
+
+// Some route takes this sitting, and the `other` exam after `last`. Every route that leaves the
+// other exam so late has this one by this sitting.
+spec fn keeps_open(standing: Standing, chance: LastChance, other: Str, last: Date) -> Bool {
+  (any plan: Plan {
+    is_route(standing, plan)
+      and plan.get(chance.exam) == chance.date
+      and plan.get(other) is some(date)
+      and date > last
+  })
+    and every plan: Plan {
+      if is_route(standing, plan) {
+        (plan.get(other) is some(date) and date <= last)
+          or (plan.get(chance.exam) is some(date) and date <= chance.date)
       }
     }
 }

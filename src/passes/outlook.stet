@@ -2,7 +2,7 @@
 part chances
 
 import time { Date }
-import ./plans { Plan, is_route }
+import ./plans { Plan, Sitting, is_route }
 import ./programme { Exam, is_rising }
 import ./routes { Obstacle, Route }
 import ./standing { Standing }
@@ -15,6 +15,7 @@ pub type Prospect = qualified(Date) | on_course(List<Stage>) | off_course(Obstac
 pub type Loss =
   | passes_expire(List<Text>)  // She holds these now, but they'd expire while she still needs them.
   | blocked(Obstacle)
+  | cuts_short(exam: Text, last: Date)  // No sitting of this other exam after `last` is in time.
 
 // `loss` is what happens if she hasn't passed the exam by this sitting.
 pub data LastChance { date: Date, exam: Text, loss: Loss }
@@ -139,6 +140,39 @@ fn follow(
       prove avoids(standing, in_time, :passes_expire(lost))
       prove is_last_chance(standing, LastChance { date, exam, loss: :passes_expire(lost) })
       chances.push(LastChance { date, exam, loss: :passes_expire(lost) })
+      warn_of_retakes(route, Sitting { exam, date }, needed, edit chances)
+    }
+  }
+}
+
+// This route is what's left once she has `missed` a sitting, and has exams that weren't `needed`
+// before. If one of them can't wait until then, she has to be told of it beforehand.
+fn warn_of_retakes(
+  route: Route,
+  missed: Sitting,
+  needed: Set<Text>,
+  edit chances: List<LastChance>,
+) {
+  proved require is_route(route.standing, route.sittings)
+  proved require route.sittings.get(missed.exam) is some(next) and next > missed.date
+  proved require every plan: Plan {
+    if is_route(route.standing, plan) and not route.leads_to(plan) {
+      plan.get(missed.exam) is some(date) and date <= missed.date
+    }
+  }
+
+  proved require every chance in chances { is_last_chance(route.standing, chance) }
+  claim every chance in chances { is_last_chance(route.standing, chance) }
+  claim (old chances).is_prefix_of(chances)
+
+  for exam, _ in route.sittings {
+    invariant every chance in chances { is_last_chance(route.standing, chance) }
+    invariant (old chances).is_prefix_of(chances)
+
+    if needed.has(exam) { continue }
+    date = route.last_sitting(exam)
+    if date <= missed.date {
+      chances.push(LastChance { date, exam, loss: :cuts_short(missed.exam, missed.date) })
     }
   }
 }

@@ -1,5 +1,4 @@
 import random { Rng }
-import ./plans { Sitting }
 import ./programme { NearMiss, Programme }
 import ./samples { candidate, day, days, entry, language, nursing }
 import ./standing { Entry }

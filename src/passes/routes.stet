@@ -122,6 +122,33 @@ pub fn Route.after_missing(take self, exam: Str) -> Route {
   later
 }
 
+// Returns the latest that she can leave one of this route's exams.
+pub fn Route.last_sitting(self, exam: Str) -> Date {
+  proved require @sittings.has(exam), is_route(@standing, @sittings)
+  claim any plan: Plan {
+    is_route(@standing, plan) and is_no_later(@sittings, plan) and plan.get(exam) == result
+  }
+
+  claim every plan: Plan {
+    if @leads_to(plan) { plan.get(exam) is some(date) and date <= result }
+  }
+
+  var route = copy self
+  loop {
+    invariant identical(route.standing, @standing)
+    invariant is_route(route.standing, route.sittings)
+    invariant is_no_later(@sittings, route.sittings)
+    invariant every plan: Plan {
+      if @leads_to(plan) and not route.leads_to(plan) {
+        plan.get(exam) is some(missed) and route.sittings.get(exam) is some(next) and missed < next
+      }
+    }
+
+    date = route.sittings[exam]
+    route = route.after_missing(exam) catch _ { return date }
+  }
+}
+
 fn could_enter(standing: Standing, exam: Exam, date: Date) -> Bool {
   // It's too late to gain a prerequisite for a sitting that's held today.
   if date == standing.today { return standing.refusal(exam, date) is none }
