@@ -30,6 +30,15 @@ test "she's warned of a retake that can't be left until she knows that she needs
   expect page_for([early, nursing], "2028-06-14", [language_pass]).ends_with("\n{expected}\n")
 }
 
+test "a retake that she can't qualify without isn't called voluntary" {
+  // Her language pass is still valid at its next sitting, but not at the nursing exam.
+  once = Exam { ..language, sittings: days("2025-07-06 2027-07-04") }
+  late = Exam { ..nursing, sittings: days("2028-02-13") }
+  text = page_for([once, late], "2028-06-14", [language_pass])
+  expect text.contains("in time:\n  language  2027-07-04\n")
+  expect text.contains("1 of 3    2027-07-04 (renewal)\n")
+}
+
 test "a wait is given as the reason only if nothing else is in the way" {
   slow = Exam { ..language, sittings: days("2026-12-06 2027-07-04 2027-12-05"), wait_days: 365 }
   failure = [entry("2026-12-06", "language", :failed(none))]
