@@ -1,5 +1,8 @@
+import random
+import ./passes/programme { Programme }
 import ./passes/samples { candidate, day, days, entry, language, nursing }
 import ./passes/standing { Entry }
+import ./passes/worlds
 
 fn page_for(exams: [Exam], stay_ends: Str, history: [Entry] = [], name: Str = "Ana") -> Text {
   page(
@@ -37,6 +40,40 @@ test "a retake that she can't qualify without isn't called voluntary" {
   text = page_for([once, late], "2028-06-14", [language_pass])
   expect text.contains("in time:\n  language  2027-07-04\n")
   expect text.contains("1 of 3    2027-07-04 (renewal)\n")
+}
+
+// Says whether she'd be qualified, or have a route, if this exam were never held again.
+fn can_do_without(nurse: Candidate, standing: Standing, name: Str) -> Bool {
+  today = standing.today
+  exams = standing.programme.exams.map((_, exam) => Exam {
+    ..exam,
+    sittings: exam.sittings.filter(
+      date => exam.name != name or date < today or standing.progress(name).last_sitting == date
+    ),
+  })
+
+  rules = Frozen.of(Programme("Nurse", standing.programme.required, exams))
+  outlook.of(Standing(rules, nurse.stay_ends, nurse.history, today)).prospect is not :off_course(_)
+}
+
+test "a retake is called voluntary exactly when she can do without it" (seed: u64) {
+  var rng = random.new(seed)
+  rules = Frozen.of(worlds.draw_programme(edit rng))
+  today = worlds.one_of(edit rng, worlds.dates[..20])
+  stay_ends = worlds.one_of(edit rng, worlds.dates[12..])
+  history = worlds.draw_history(edit rng, rules, stay_ends, today)
+  nurse = Candidate { name: "Ana", stay_ends, history }
+  standing = Standing(rules, stay_ends, history, today)
+  lines = page(nurse, standing).lines()
+  for name, exam in rules.exams {
+    row = lines.first_where(line => line.starts_with("  {name} ")) else panic("each exam has a row")
+    is_retake =
+      standing.open_sittings(exam).first() is some(date) and standing.has_valid_pass(name, date)
+    is_needless =
+      standing.has_valid_pass(name, periods.for_good) or can_do_without(nurse, standing, name)
+    expect row.ends_with("(voluntary)") == (is_retake and is_needless)
+    expect row.ends_with("(renewal)") == (is_retake and not is_needless)
+  }
 }
 
 test "a wait is given as the reason only if nothing else is in the way" {

@@ -80,13 +80,7 @@ fn draw_chain_world(edit rng: Rng) -> World {
 fn draw_nurse(edit rng: Rng, rules: Frozen<Programme>, report_days: [Date]) -> World {
   today = worlds.one_of(edit rng, report_days)
   first_stay_ends = worlds.one_of(edit rng, worlds.dates[12..])
-  var history = List<Entry>()
-  for drawn in worlds.draw_entries(edit rng, rules) {
-    if drawn.date > today or rng.below(4) == 0 { continue }
-    _ = Standing(rules, first_stay_ends, history + [drawn], today) catch _ { continue }
-    history.push(drawn)
-  }
-
+  history = worlds.draw_history(edit rng, rules, first_stay_ends, today)
   World { standing: Standing(rules, first_stay_ends, history, today), first_stay_ends, history }
 }
 

@@ -3,7 +3,7 @@ import random { Rng }
 import time { Date }
 import ./programme { Exam, NearMiss, Programme }
 import ./samples { day }
-import ./standing { Entry, Outcome }
+import ./standing { Entry, Outcome, Standing }
 
 // These are the first and last days of 15 months, so a sitting often falls on the day that a pass
 // or a stay ends, or on the day after.
@@ -98,4 +98,21 @@ pub fn draw_entries(edit rng: Rng, rules: Programme) -> List<Entry> {
   }
 
   entries
+}
+
+// Returns a history through `today` that the rules accept.
+pub fn draw_history(
+  edit rng: Rng,
+  rules: Frozen<Programme>,
+  stay_ends: Date,
+  today: Date,
+) -> List<Entry> {
+  var history = List<Entry>()
+  for drawn in draw_entries(edit rng, rules) {
+    if drawn.date > today or rng.below(4) == 0 { continue }
+    _ = Standing(rules, stay_ends, history + [drawn], today) catch _ { continue }
+    history.push(drawn)
+  }
+
+  history
 }
