@@ -46,6 +46,9 @@ SPEC.md is a brief, so these were decided here. The owner may want them otherwis
 - Different exams may be sat on the same day. That day's exemptions count first, then its passes,
   and then its failures. So a near miss today extends a pass that she has yet to gain today, and her
   routes allow for that.
+- In these rules, a voluntary retake is any sitting of an exam in which she still has a valid pass.
+  The report says "(voluntary)" only if she can do without it. If all her routes need it, or she has
+  no route and the pass will expire, it says "(renewal)".
 - A failed voluntary retake uses an attempt and starts the wait. A passed one renews the pass, unless
   the one that she holds lasts longer.
 - A near miss extends an exemption as it does a pass. A failure with no `missed_by` is no near miss.

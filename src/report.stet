@@ -18,7 +18,7 @@ pub fn page(candidate: Candidate, standing: Standing) -> Text {
     lines.push("Not counted yet: {left_out.with_noun("later result", "later results")}.")
   }
 
-  lines.extend(indented(exam_rows(standing)))
+  lines.extend(indented(exam_rows(standing, ahead.prospect)))
   lines.extend(prospect_lines(standing, ahead.prospect))
   if not ahead.last_chances.is_empty() {
     lines.push("Last chances:")
@@ -42,12 +42,12 @@ fn stay_text(candidate: Candidate, standing: Standing) -> Text {
   "{stay}, extended from {candidate.stay_ends}."
 }
 
-fn exam_rows(standing: Standing) -> List<List<Text>> {
+fn exam_rows(standing: Standing, prospect: Prospect) -> List<List<Text>> {
   var rows: List<List<Text>> = [["Exam", "Pass", "Attempts", "May sit next"]]
   for name, exam in standing.programme.exams {
     used = standing.progress(name).attempts
     attempts = if exam.attempt_limit is some(limit) { "{used} of {limit}" } else { "{used}" }
-    rows.push([name, pass_text(standing, name), attempts, next_text(standing, exam)])
+    rows.push([name, pass_text(standing, name), attempts, next_text(standing, prospect, exam)])
   }
 
   rows
@@ -60,9 +60,21 @@ fn pass_text(standing: Standing, exam: Str) -> Text {
   if pass.until == periods.for_good { "{kind} for good" } else { "{kind} through {pass.until}" }
 }
 
-fn next_text(standing: Standing, exam: Exam) -> Text {
+// A retake is called voluntary only if it's known that she can do without it.
+fn retake_text(standing: Standing, prospect: Prospect, exam: Str) -> Str {
+  may_be_needed = match prospect {
+    :qualified(_) => false
+    :on_course(stages) => stages.any(stage => stage.exam == exam)
+    :off_course(_) => not standing.has_valid_pass(exam, periods.for_good)
+  }
+
+  if may_be_needed { "renewal" } else { "voluntary" }
+}
+
+fn next_text(standing: Standing, prospect: Prospect, exam: Exam) -> Text {
   if standing.open_sittings(exam).first() is some(date) {
-    return if standing.has_valid_pass(exam.name, date) { "{date} (voluntary)" } else { "{date}" }
+    if not standing.has_valid_pass(exam.name, date) { return "{date}" }
+    return "{date} ({retake_text(standing, prospect, exam.name)})"
   }
 
   upcoming = exam.sittings.filter(date => date >= standing.today)
