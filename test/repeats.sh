@@ -1,15 +1,16 @@
 #!/bin/sh
-# Runs the built program where there are very many ways to repeat exams: 8 of them, held monthly for
-# 10 years, whose passes last 3 months, and each of which needs all those before it.
+# Runs the built program where there are very many ways to repeat exams. They're held monthly for 10
+# years, their passes last 3 months, and each needs all those before it.
 set -eu
 
 echo 'candidate,date,exam,result,missed_by,until' > results.csv
 printf 'candidate,stay_ends\nAna,2034-12-31\n' > candidates.csv
 
-expect_with_limit() {
-  awk -v limit="$1" 'BEGIN {
-    printf "{\"qualification\": \"Nurse\", \"required\": [\"e8\"], \"exams\": ["
-    for (exam = 1; exam <= 8; exam++) {
+# Takes the number of exams, the attempt limit of each, and what the report should say.
+expect() {
+  awk -v exams="$1" -v limit="$2" 'BEGIN {
+    printf "{\"qualification\": \"Nurse\", \"required\": [\"e%d\"], \"exams\": [", exams
+    for (exam = 1; exam <= exams; exam++) {
       printf "%s{\"name\": \"e%d\", \"valid_months\": 3, ", (exam > 1 ? "," : ""), exam
       printf "\"attempt_limit\": %d, \"prerequisites\": [%s], \"sittings\": [", limit, earlier
       for (month = 0; month < 120; month++)
@@ -20,10 +21,15 @@ expect_with_limit() {
     print "]}"
   }' > programme.json
 
-  "$PROGRAM" programme.json candidates.csv results.csv --on 2027-01-08 > out
-  grep -qF -- "$2" out || { echo "with a limit of $1, expected '$2' in:"; cat out; exit 1; }
+  timeout 20 "$PROGRAM" programme.json candidates.csv results.csv --on 2027-01-08 > out ||
+    { echo "with $1 exams and a limit of $2, it failed or took too long"; exit 1; }
+  grep -qF -- "$3" out || { echo "with $1 exams and a limit of $2, expected '$3' in:"; cat out; exit 1; }
 }
 
 # A pass in e1 covers the next two sittings, and seven exams need it, so it takes four.
-expect_with_limit 4 'it would take two or more further passes in one exam'
-expect_with_limit 3 'too few attempts are left to renew a pass that would expire'
+expect 8 4 'it would take two or more further passes in one exam'
+expect 8 3 'too few attempts are left to renew a pass that would expire'
+
+# With 12 exams it takes six. Ruling out every way to do it in five would take many minutes.
+expect 12 6 'it would take two or more further passes in one exam'
+expect 12 5 'repeating exams might do, but there are too many ways to check against the attempt limits'
