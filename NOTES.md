@@ -40,7 +40,8 @@ SPEC.md is a brief, so these were decided here. The owner may want them otherwis
 ## Other rules that a user would notice
 - A route has at most one more pass in each exam. If a pass is so short-lived that she'd have to gain
   it twice more, the report says so, and gives no dates for that. If her attempt limits rule that
-  out, it says instead that too few attempts are left.
+  out, it says instead that too few attempts are left. That check stops after a fixed amount of work,
+  under a second's, and the report then says that there are too many ways to check.
 - A past sitting with no entry counts as one that she didn't enter, even if its result is awaited. A
   sitting today is open until it has an entry.
 - Different exams may be sat on the same day. That day's exemptions count first, then its passes,

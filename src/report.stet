@@ -133,6 +133,7 @@ fn obstacle_text(standing: Standing, obstacle: Obstacle) -> Text {
     :no_sitting_listed(name) => (name, "no sitting of {name} is listed that would do")
     :needs_repeats => return "it would take two or more further passes in one exam"
     :too_few_attempts => return "too few attempts are left to renew a pass that would expire"
+    :repeats_unchecked => return "repeating exams might do, but there are too many ways to check against the attempt limits"
   }
 
   // If she holds this pass, it's in the way only because it will expire.

@@ -333,6 +333,7 @@ fn check_reasons(world: World) {
         for plan in with_more_dates.routes_despite(reason) { expect extra.has(plan[name]) }
       }
       :needs_repeats | :too_few_attempts => expect world.routes_despite(reason).is_empty()
+      :repeats_unchecked => panic("a programme this small can be checked in full")
     }
   }
 }

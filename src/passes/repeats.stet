@@ -52,15 +52,26 @@ fn covers(
     and [latest, passed[0]].any(sat => standing.next_pass_end(exam, sat) >= date)
 }
 
-// Returns passes that would qualify her and that she has the attempts for, if there are any.
+pub type Finding = found(List<Sitting>) | ruled_out | undecided
+
+// The ways to share passes grow exponentially with the number of exams, so the search has a limit.
+// A step is one check of a link, and this many take under a second.
+const default_max_steps = 5_000_000
+
+// Looks for passes that would qualify her and that she has the attempts for.
 //
 // There are far too many sets of dates to try. So this only chooses which needs share a pass, and
 // the dates follow from that: as in a route, each is put off just as far as it has to be.
-pub fn within_limits(standing: Standing, calendar: Calendar) -> List<Sitting>? {
+pub fn within_limits(
+  standing: Standing,
+  calendar: Calendar,
+  max_steps: Int = default_max_steps,
+) -> Finding {
   proved require is_calendar_of(standing, calendar)
-  claim if result is some(sittings) { plans.is_route_with_repeats(standing, sittings) }
+  claim if result is :found(sittings) { plans.is_route_with_repeats(standing, sittings) }
 
-  Draft { standing, calendar }.completed()
+  var steps_left = max_steps
+  Draft { standing, calendar }.completed(edit steps_left)
 }
 
 // What a pass is needed for. A sitting is given by its position in the draft.
@@ -86,15 +97,17 @@ fn Draft.award_day(self) -> Date {
   @sittings.map(sitting => sitting.date).max() else @standing.today
 }
 
-fn Draft.completed(self) -> List<Sitting>? {
-  claim if result is some(sittings) { plans.is_route_with_repeats(@standing, sittings) }
+fn Draft.completed(self, edit steps_left: Int) -> Finding {
+  claim if result is :found(sittings) { plans.is_route_with_repeats(@standing, sittings) }
 
-  need = @unmet_need() else return @sittings
-  for way in @ways_to_meet(need) {
-    if way.completed() is some(sittings) { return sittings }
+  need = @unmet_need() else return :found(@sittings)
+  if steps_left <= 0 { return :undecided }
+  for way in @ways_to_meet(need, edit steps_left) {
+    finding = way.completed(edit steps_left)
+    if finding is not :ruled_out { return finding }
   }
 
-  none
+  :ruled_out
 }
 
 // This follows the longest chain of prerequisites first, since that's what forces passes apart. In
@@ -132,13 +145,14 @@ fn Draft.has_gained(self, name: Str, day: Date) -> Bool {
 
 // A need can share a pass that's in the draft, or have its own. With no limit, sharing gains
 // nothing.
-fn Draft.ways_to_meet(self, need: Need) -> List<Draft> {
+fn Draft.ways_to_meet(self, need: Need, edit steps_left: Int) -> List<Draft> {
   claim every way in result { identical(way.standing, @standing) }
 
   var ways = List<Draft>()
   if @exam(need.exam).attempt_limit is some(limit) {
     for position, sitting in @sittings {
-      if sitting.exam == need.exam and (copy self).linked(position, need.purpose) is some(way) {
+      if sitting.exam == need.exam
+          and (copy self).linked(position, need.purpose, edit steps_left) is some(way) {
         ways.push(way)
       }
     }
@@ -149,17 +163,18 @@ fn Draft.ways_to_meet(self, need: Need) -> List<Draft> {
 
   date = @calendar[need.exam].first() else return ways
   longer = Draft { ..self, sittings: @sittings + [Sitting { exam: need.exam, date }] }
-  if longer.linked(@sittings.size, need.purpose) is some(way) { ways.push(way) }
+  if longer.linked(@sittings.size, need.purpose, edit steps_left) is some(way) { ways.push(way) }
   ways
 }
 
 // Adds a link, and puts sittings off until all the links hold. Returns none if the dates run out.
-fn Draft.linked(take self, position: Size, purpose: Purpose) -> Draft? {
+fn Draft.linked(take self, position: Size, purpose: Purpose, edit steps_left: Int) -> Draft? {
   claim if result is some(draft) { identical(draft.standing, @standing) }
 
   var draft = self
   draft.links.push(Link { position, purpose })
   loop {
+    steps_left -= draft.links.size
     before = copy draft.sittings
     for link in copy draft.links {
       if not draft.keep(link) { return none }

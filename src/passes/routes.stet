@@ -16,6 +16,7 @@ pub type Obstacle =
   | no_sitting_listed(exam: Text)  // More dates in the programme might open a route.
   | needs_repeats  // She can finish, but only by passing one exam two or more times from here.
   | too_few_attempts  // Such repeats would do, but her attempt limits rule them out.
+  | repeats_unchecked  // They'd do, but there are too many ways to check against her limits.
 
 // What an obstacle says of her attempts, her stay and the listed sittings is so.
 pub spec fn Obstacle.applies_to(self, standing: Standing) -> Bool {
@@ -32,7 +33,7 @@ pub spec fn Obstacle.applies_to(self, standing: Standing) -> Bool {
     :needs_repeats => any sittings: List<plans.Sitting> {
       plans.is_route_with_repeats(standing, sittings)
     }
-    :too_few_attempts => true  // This one is only tested.
+    :too_few_attempts | :repeats_unchecked => true  // These are only tested.
   }
 }
 
@@ -383,9 +384,9 @@ fn Route.choose(edit self, name: Str, is_late_enough: fn(Date) -> Bool) {
 fn Route.explain(self, take obstacle: Obstacle) -> Obstacle {
   reachable = repeats.reachable(@standing, @calendar)
   if not repeats.would_qualify(@standing, reachable) { return obstacle }
-  if repeats.within_limits(@standing, reachable) is none {
-    :too_few_attempts
-  } else {
-    :needs_repeats
+  match repeats.within_limits(@standing, reachable) {
+    :found(_) => :needs_repeats
+    :ruled_out => :too_few_attempts
+    :undecided => :repeats_unchecked
   }
 }

@@ -83,6 +83,17 @@ test "repeats are suggested only if she has an attempt for each" {
   }
 }
 
+test "a check of repeats that's cut short doesn't rule them out" {
+  standing = needing_three_passes(3)
+  calendar = Map.of(
+    standing.programme.exams.values(),
+    exam => (exam.name, exam.sittings.filter(date => could_enter(standing, exam, date))),
+  )
+  expect repeats.within_limits(standing, calendar, 0) is :undecided
+  expect repeats.within_limits(standing, calendar, each(1..200)) is :undecided | :found(_)
+  expect repeats.within_limits(standing, calendar, 200) is :found(_)
+}
+
 test "repeats can start from a pass today that today's near miss would extend" {
   near_miss = NearMiss { within_points: 5, months: 6, extends_passes: ["language"] }
   exams = [
