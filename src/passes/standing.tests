@@ -82,6 +82,24 @@ test "a failure starts a wait, and an absence doesn't" {
   expect absent.open_sittings(nursing) == days("2026-05-15 2026-05-16 2026-06-30")
 }
 
+fn refusal_text(standing: Standing, exam: Exam, date: Str) -> Text {
+  reason = standing.refusal(exam, day(date)) else return "she may sit"
+  "{reason}"
+}
+
+test "a sitting before today is refused for being over" {
+  history = [
+    language_pass,
+    entry("2025-12-01", "language", :passed),
+    entry("2026-05-15", "nursing", :failed(none)),
+  ]
+  standing = after(history, "2026-06-01")
+
+  // She took the first of these, and the other came before her failure and its wait.
+  expect refusal_text(standing, language, "2025-07-01") == "that sitting is over"
+  expect refusal_text(standing, nursing, "2026-02-15") == "that sitting is over"
+}
+
 test "she may sit on the last day of her stay" {
   expect after([], "2027-12-31").open_sittings(ethics) == days("2027-12-31")
   expect after([entry("2028-01-01", "ethics", :passed)]) fails RefusedEntry {
