@@ -230,7 +230,7 @@ pub fn Standing.bar(self, exam: Exam, date: Date) -> Refusal? {
 
 // Says why she may not sit an exam on a day, with the passes that she holds now.
 pub fn Standing.refusal(self, exam: Exam, date: Date) -> Refusal? {
-  claim (result is none) == @may_sit(exam, date)
+  claim (result is none) == (date >= @today and @may_sit(exam, date))
 
   if not exam.sittings.has(date) { return :no_such_sitting }
   if @bar(exam, date) is some(reason) { return reason }
