@@ -48,6 +48,7 @@ pub type Standing {
 pub type Refusal =
   | unknown_exam
   | no_such_sitting
+  | sitting_over
   | already_recorded
   | stay_ended(Date)
   | no_attempts_left
@@ -60,6 +61,7 @@ pub Refusal is Shown {
     match self {
       :unknown_exam => "the programme has no such exam"
       :no_such_sitting => "no sitting is listed on that day"
+      :sitting_over => "that sitting is over"
       :already_recorded => "that sitting already has a result or an absence"
       :stay_ended(date) => "the stay ended on {date}"
       :no_attempts_left => "no attempts are left"
@@ -184,6 +186,7 @@ fn order(entry: Entry) -> (Date, Int, Text) {
 
 pub fn Standing.progress(self, exam: Str) -> Progress { @by_exam.get(exam) else Progress {} }
 
+// This goes by her latest pass, so it knows nothing of one that lapsed before that was gained.
 pub fn Standing.has_valid_pass(self, exam: Str, date: Date) -> Bool {
   @progress(exam).pass is some(pass) and pass.since <= date <= pass.until
 }
@@ -214,7 +217,7 @@ pub fn Standing.has_attempt_left(self, exam: Exam) -> Bool {
 }
 
 // Says why she may not sit an exam on a day, whatever passes she holds by then.
-pub fn Standing.bar(self, exam: Exam, date: Date) -> Refusal? {
+internal fn Standing.bar(self, exam: Exam, date: Date) -> Refusal? {
   claim (result is none) == @is_unbarred(exam, date)
 
   progress = @progress(exam.name)
@@ -231,6 +234,14 @@ pub fn Standing.bar(self, exam: Exam, date: Date) -> Refusal? {
 // Says why she may not sit an exam on a day, with the passes that she holds now.
 pub fn Standing.refusal(self, exam: Exam, date: Date) -> Refusal? {
   claim (result is none) == (date >= @today and @may_sit(exam, date))
+
+  if date < @today and exam.sittings.has(date) { return :sitting_over }
+  @sitting_refusal(exam, date)
+}
+
+// She keeps only her latest pass, failure and sitting, so `date` can't be before her last entry.
+fn Standing.sitting_refusal(self, exam: Exam, date: Date) -> Refusal? {
+  claim (result is none) == @may_sit(exam, date)
 
   if not exam.sittings.has(date) { return :no_such_sitting }
   if @bar(exam, date) is some(reason) { return reason }
@@ -251,7 +262,7 @@ pub fn Standing.open_sittings(self, exam: Exam) -> List<Date> {
 
 fn Standing.entry_refusal(self, exam: Exam, entry: Entry) -> Refusal? {
   match entry.outcome {
-    :passed | :failed(_) | :absent => @refusal(exam, entry.date)
+    :passed | :failed(_) | :absent => @sitting_refusal(exam, entry.date)
     // It costs nothing, so it doesn't matter whether she could have sat.
     :excused => {
       if not exam.sittings.has(entry.date) { return :no_such_sitting }
