@@ -114,10 +114,19 @@ pub fn Standing.new(
     is_award_day(programme, in_order(history, today), result.awarded)
   }
 
+  // From today on, she may sit an exam exactly when her history would allow a result in it.
+  claim if succeeds {
+    every entry: Entry {
+      if entry.date >= today {
+        result.accepts(entry) == is_allowed(programme, stay_ends, in_order(history, today), entry)
+      }
+    }
+  }
+
   var standing = Standing { programme, today, stay_ends }
   entries = in_order(history, today)
   for at, entry in entries {
-    invariant at == entries.size or standing.has_no_pass_after(entries[at].date)
+    invariant standing.has_no_pass_after(entries.get(at)?.date else today)
     invariant identical(standing.programme, programme) and standing.today == today
     invariant every name: Text {
       standing.progress(name).attempts == attempts_in(entries[..at], name)
@@ -125,7 +134,7 @@ pub fn Standing.new(
 
     invariant every done in entries[..at] { standing.honours(done) }
     invariant standing.follows_from(stay_ends, entries[..at])
-    invariant at == entries.size or standing.remembers(entries[..at], entries[at].date)
+    invariant standing.remembers(entries[..at], entries.get(at)?.date else today)
     invariant every done in 0..at {
       is_allowed(programme, stay_ends, entries[..done], entries[done])
     }
@@ -142,9 +151,17 @@ pub fn Standing.new(
     proof award_after_entry(programme, entries, at, was_awarded, standing.awarded)
     prove up_to(entries[..at + 1], entry.date) == up_to(entries[..at], entry.date)
     prove standing.remembers(entries[..at + 1], entry.date)
-    proof if at + 1 < entries.size {
-      remembers_on_later_day(standing, entries[..at + 1], entry.date, entries[at + 1].date)
+    spec next_day = entries.get(at + 1)?.date else today
+    proof remembers_on_later_day(standing, entries[..at + 1], entry.date, next_day)
+  }
+
+  prove every entry: Entry {
+    if entry.date >= today {
+      standing.accepts(entry) == is_allowed(programme, stay_ends, entries, entry)
     }
+  } by {
+    remembers_on_later_day(standing, entries, today, entry.date)
+    judged_alike(standing, stay_ends, entries, entry)
   }
 
   standing
