@@ -33,6 +33,12 @@ test "a near miss has to extend something that exists" {
   )
 }
 
+test "a near miss that could only extend its own exam's pass is refused" {
+  own_pass = NearMiss { within_points: 5, months: 6, extends_passes: ["a"] }
+  a = Exam { ..exam("a"), valid_months: 24, near_miss: own_pass }
+  expect Programme("Nurse", ["a"], [a]) fails :extends_nothing("a")
+}
+
 test "a circle of prerequisites is refused" {
   expect Programme("Nurse", ["a"], [exam("a", ["a"])]) fails :misplaced_prerequisite("a", "a")
   expect Programme(
