@@ -208,3 +208,29 @@ test "an extension is earned only as often as its rule says" {
   expect ends_after(NearMiss { ..stay_and_language, times: 2 }, history)
     == days("2028-12-31 2027-06-30")
 }
+
+test "every near-miss rule that's accepted can extend something" {
+  exam_lists: List<List<Text>> = [
+    [],
+    ["language"],
+    ["nursing"],
+    ["nursing", "language"],
+    ["nursing", "nursing"],
+  ]
+  rule = NearMiss {
+    ..stay_and_language,
+    extends_stay: each(false, true),
+    extends_passes: exam_lists[each(0..exam_lists.size)],
+  }
+
+  open = Exam { name: "nursing", sittings: nursing.sittings, near_miss: rule }
+  rules = Frozen.of(Programme("Nurse", ["nursing"], [language, open]) catch _ { return })
+
+  // She holds each set of passes in turn, and then narrowly fails.
+  end = day("2027-12-31")
+  expect exam_lists.any(held => {
+    exemptions = held.map(name => entry("2026-01-01", name, :exempt(end)))
+    standing = Standing(rules, end, exemptions + [missed("2026-02-15", 1)], end)
+    standing.stay_ends > end or held.any(name => standing.has_valid_pass(name, day("2028-01-01")))
+  })
+}
