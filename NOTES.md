@@ -52,6 +52,7 @@ SPEC.md is a brief, so these were decided here. The owner may want them otherwis
   no route and the pass will expire, it says "(renewal)".
 - A failed voluntary retake uses an attempt and starts the wait. A passed one renews the pass, unless
   the one that she holds lasts longer.
+- A programme is refused if a near miss would extend neither the stay nor another exam's pass.
 - A near miss extends an exemption as it does a pass. A failure with no `missed_by` is no near miss.
 - An excused absence is accepted for any listed sitting, even one that she couldn't have entered.
 - A pass that she gained stands when its prerequisite later expires.

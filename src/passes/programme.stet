@@ -61,7 +61,8 @@ pub InvalidProgramme is Shown {
       :repeated_sitting(exam, date) => "{exam} has two sittings on {date}"
       :misplaced_prerequisite(exam, prerequisite) =>
         "{exam} needs {prerequisite}, which has to be listed before it"
-      :extends_nothing(exam) => "a near miss in {exam} extends neither the stay nor a pass"
+      :extends_nothing(exam) =>
+        "a near miss in {exam} extends neither the stay nor another exam's pass"
     }
   }
 }
@@ -90,7 +91,10 @@ pub fn Programme.new(qualification: Str, required: [Text], exams: [Exam]) -> Pro
       fail InvalidProgramme.misplaced_prerequisite(exam.name, prerequisite)
     }
 
-    if exam.near_miss is some(rule) and not rule.extends_stay and rule.extends_passes.is_empty() {
+    // A near miss earns nothing while she holds the exam's own pass, so it never extends that one.
+    if exam.near_miss is some(rule)
+        and not rule.extends_stay
+        and rule.extends_passes.all(name => name == exam.name) {
       fail InvalidProgramme.extends_nothing(exam.name)
     }
 

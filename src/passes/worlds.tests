@@ -34,6 +34,7 @@ pub fn draw_programme(edit rng: Rng) -> Programme {
       times: 1 + rng.below(2),
     }
 
+    can_extend = near_miss.extends_stay or near_miss.extends_passes.any(other => other != name)
     exams.push(Exam {
       name,
       sittings: some_of(edit rng, dates, 25),
@@ -41,7 +42,7 @@ pub fn draw_programme(edit rng: Rng) -> Programme {
       attempt_limit: if rng.below(2) == 0 { none } else { 1 + rng.below(4) },
       valid_months: if rng.below(4) == 0 { none } else { 1 + rng.below(8) },
       wait_days: one_of(edit rng, [0, 1, 30, 31, 61]),
-      near_miss: if rng.below(3) == 0 { none } else { near_miss },
+      near_miss: if rng.below(3) == 0 or not can_extend { none } else { near_miss },
     })
   }
 
