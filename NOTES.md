@@ -3,6 +3,21 @@
 ## Open questions about the spec
 SPEC.md is a brief, so these were decided here. The owner may want them otherwise.
 
+- **Should she be able to meet all her last chances together?** Today she may not be. Say that
+  Nursing is in February 2027 and 2028, her N3 pass ends in July 2027, and a later exam needs N3
+  again anyway. She's shown N3's last chance as July 2028, but that holds only if she passes Nursing
+  in 2027, and no line says so until the report is run after that sitting. The alternative is a line
+  for each sitting that moves another exam's deadline, which makes a much longer page.
+- **Should a nurse who needs two more passes in one exam be given dates?** She gets none, and her
+  page begins "No route", though she can still qualify. So she can miss the first of them unwarned.
+  The alternative is to plan repeats as routes, which is slow in large programmes.
+- **If several things are in her way, which is named?** The first that the search meets. A nurse with
+  no attempts left at Nursing may be told only that her stay is too short for N3, and one whose stay
+  ends on the last listed sitting only that no more are listed. Mending that one thing won't help
+  her. The alternative is to name them all.
+- **Should a renewal that she needs earn a near miss's extension?** It earns none while her old pass
+  is valid, even if she can't qualify without it. But once a pass has expired, a near miss does earn
+  one, even if she's already qualified or has no use for that exam. The alternative is to go by need.
 - **Does a pass use an attempt?** Yes, and the count never starts again. A nurse who passes at her
   last attempt can't sit again when that pass expires.
 - **What does an absence without an excuse cost?** An attempt. It starts no wait.
@@ -14,7 +29,8 @@ SPEC.md is a brief, so these were decided here. The owner may want them otherwis
 - **May a nurse sit after her stay has ended,** say on a visitor's visa? No. But the stay limits only
   sittings, so a later exemption can still complete the qualification.
 - **Should a nurse with no route be shown last chances?** Yes, since more dates or an extension may
-  open one. They have the same heading, but promise less (rule 7).
+  open one. They have the same heading, but promise less (rule 7), and are shown even if she has no
+  attempts left at a required exam. The alternative is another heading, or none in that case.
 
 ## Rules that must always hold
 1. A nurse is qualified only if all her required passes were valid on the same day. She is qualified
@@ -48,8 +64,8 @@ SPEC.md is a brief, so these were decided here. The owner may want them otherwis
   and then its failures. So a near miss today extends a pass that she has yet to gain today, and her
   routes allow for that.
 - In these rules, a voluntary retake is any sitting of an exam in which she still has a valid pass.
-  The report says "(voluntary)" only if she can do without it. If all her routes need it, or she has
-  no route and the pass will expire, it says "(renewal)".
+  That includes one that the report marks "(renewal)", as it does if all her routes need that exam,
+  or if she has no route and the pass will expire.
 - A failed voluntary retake uses an attempt and starts the wait. A passed one renews the pass, unless
   the one that she holds lasts longer.
 - A programme is refused if a near miss would extend neither the stay nor another exam's pass.
