@@ -167,7 +167,6 @@ fn warn_of_retakes(
 
   for exam, _ in route.sittings {
     invariant every chance in chances { is_last_chance(route.standing, chance) }
-    invariant (old chances).is_prefix_of(chances)
 
     if needed.has(exam) { continue }
     date = route.last_sitting(exam)

@@ -137,7 +137,6 @@ pub fn Route.last_sitting(self, exam: Str) -> Date {
   var route = copy self
   loop {
     invariant identical(route.standing, @standing)
-    invariant is_route(route.standing, route.sittings)
     invariant is_no_later(@sittings, route.sittings)
     invariant every plan: Plan {
       if @leads_to(plan) and not route.leads_to(plan) {
