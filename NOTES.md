@@ -3,11 +3,6 @@
 ## Open questions about the spec
 SPEC.md is a brief, so these were decided here. The owner may want them otherwise.
 
-- **Should she be able to meet all her last chances together?** Today she may not be. Say that
-  Nursing is in February 2027 and 2028, her N3 pass ends in July 2027, and a later exam needs N3
-  again anyway. She's shown N3's last chance as July 2028, but that holds only if she passes Nursing
-  in 2027, and no line says so until the report is run after that sitting. The alternative is a line
-  for each sitting that moves another exam's deadline, which makes a much longer page.
 - **Should a nurse who needs two more passes in one exam be given dates?** She gets none, and her
   page begins "No route", though she can still qualify. So she can miss the first of them unwarned.
   The alternative is to plan repeats as routes, which is slow in large programmes.
@@ -15,22 +10,6 @@ SPEC.md is a brief, so these were decided here. The owner may want them otherwis
   no attempts left at Nursing may be told only that her stay is too short for N3, and one whose stay
   ends on the last listed sitting only that no more are listed. Mending that one thing won't help
   her. The alternative is to name them all.
-- **Should a renewal that she needs earn a near miss's extension?** It earns none while her old pass
-  is valid, even if she can't qualify without it. But once a pass has expired, a near miss does earn
-  one, even if she's already qualified or has no use for that exam. The alternative is to go by need.
-- **Does a pass use an attempt?** Yes, and the count never starts again. A nurse who passes at her
-  last attempt can't sit again when that pass expires.
-- **What does an absence without an excuse cost?** An attempt. It starts no wait.
-- **What does a near miss extend?** The coordinator chooses for each exam: the stay, named passes or
-  both, by how many months, and how many times. A near miss on a voluntary retake earns nothing, so
-  that nobody can gain time by failing on purpose.
-- **When does a result take effect?** On the day of the sitting, as there's no date of publication.
-  It opens the next stage from the day after.
-- **May a nurse sit after her stay has ended,** say on a visitor's visa? No. But the stay limits only
-  sittings, so a later exemption can still complete the qualification.
-- **Should a nurse with no route be shown last chances?** Yes, since more dates or an extension may
-  open one. They have the same heading, but promise less (rule 7), and are shown even if she has no
-  attempts left at a required exam. The alternative is another heading, or none in that case.
 
 ## Rules that must always hold
 1. A nurse is qualified only if all her required passes were valid on the same day. She is qualified
@@ -47,13 +26,23 @@ SPEC.md is a brief, so these were decided here. The owner may want them otherwis
    to retake the passes that it names, or else has no route left. If a retake, or an exam that leads
    to it, can't wait until she has let that sitting go by, it has a last chance of its own, which
    says what she gives up without it.
-7. A nurse with no route is told so, and her last chances don't promise that she can qualify. They
-   are exactly the sittings that she may take as things stand, in an exam in which she has no valid
-   pass, after which something ends before that exam's next listed sitting. That's her stay, or else
-   a pass that's the exam's prerequisite or is required along with it. An exam's final listed
-   sitting is never one, since its next isn't known.
+7. A nurse with no route is told so, and is shown "Deadlines (meeting them may not be enough)" in
+   place of "Last chances", since they don't promise that she can qualify. They are exactly the
+   sittings that she may take as things stand, in an exam in which she has no valid pass, after
+   which something ends before that exam's next listed sitting. That's her stay, or else a pass
+   that's the exam's prerequisite or is required along with it. An exam's final listed sitting is
+   never one, since its next isn't known.
 
 ## Other rules that a user would notice
+- Each last chance is worked out alone, so she may not be able to meet them all together.
+- A near miss earns nothing while she holds that exam's pass, even on a renewal that she needs. Need
+  shifts when dates are added, and a granted extension mustn't.
+- A pass uses an attempt, and the count never starts again. So a nurse who passes at her last attempt
+  can't sit again when that pass expires.
+- An unexcused absence uses an attempt, and starts no wait.
+- A result takes effect on the day of its sitting, and opens the next stage from the day after.
+- Nobody sits after her stay. But the stay limits only sittings, so a later exemption can still
+  complete the qualification.
 - A route has at most one more pass in each exam. If a pass is so short-lived that she'd have to gain
   it twice more, the report says so, and gives no dates for that. If her attempt limits rule that
   out, it says instead that too few attempts are left. That check stops after a fixed amount of work,
