@@ -50,11 +50,10 @@ test "everyone is reported on" with scenarios {
   })
 }
 
-test "with no route, a last chance is only the last sitting before something runs out"
-    with scenarios {
+test "with no route, a deadline is only the last sitting before something runs out" with scenarios {
   expected = """
     No route to Registered Nurse was found: the stay ends on 2027-12-31, too soon for Nursing.
-    Last chances:
+    Deadlines (meeting them may not be enough):
       2027-12-05  JLPT N3  after this, the stay ends on 2027-12-31, too soon for JLPT N3
     """
   with_demo(() => {

@@ -21,7 +21,7 @@ pub fn page(candidate: Candidate, standing: Standing) -> Text {
   lines.extend(indented(exam_rows(standing, ahead.prospect)))
   lines.extend(prospect_lines(standing, ahead.prospect))
   if not ahead.last_chances.is_empty() {
-    lines.push("Last chances:")
+    lines.push(chances_heading(ahead.prospect))
     lines.extend(indented(ahead.last_chances.map(chance => chance_row(standing, chance))))
   }
 
@@ -105,6 +105,14 @@ fn prospect_lines(standing: Standing, prospect: Prospect) -> List<Text> {
       ])))
       lines
     }
+  }
+}
+
+fn chances_heading(prospect: Prospect) -> Str {
+  if prospect is :off_course(_) {
+    "Deadlines (meeting them may not be enough):"
+  } else {
+    "Last chances:"
   }
 }
 
