@@ -29,14 +29,15 @@ spec fn pass_end(rules: Programme, entries: [Entry], name: Str) -> Date? {
 
 // The extension that an entry earns, if it follows these.
 spec fn earned_by(rules: Programme, earlier: [Entry], entry: Entry) -> NearMiss? {
-  decreases (earlier.size, 1)
+  decreases (earlier.size, 3)
 
   if entry.outcome is :failed(some(points))
       and rules.exams.get(entry.exam) is some(exam)
       and exam.near_miss is some(rule)
       and points <= rule.within_points
       and times_earned(rules, earlier, entry.exam) < rule.times
-      and not (pass_end(rules, earlier, entry.exam) is some(end) and end >= entry.date) {
+      and not (pass_end(rules, earlier, entry.exam) is some(end) and end >= entry.date)
+      and not (any day: Date { day < entry.date and was_complete_on(rules, earlier, day) }) {
     rule
   } else {
     none
@@ -72,10 +73,14 @@ spec fn through(entries: [Entry], day: Date) -> [Entry] {
 
 // Every required exam has a pass from these entries that lasts until `day`.
 spec fn all_last_until(rules: Programme, entries: [Entry], day: Date) -> Bool {
+  decreases (entries.size, 1)
+
   every name in rules.required { pass_end(rules, entries, name) is some(end) and day <= end }
 }
 
 spec fn was_complete_on(rules: Programme, entries: [Entry], day: Date) -> Bool {
+  decreases (entries.size, 2)
+
   all_last_until(rules, through(entries, day), day)
 }
 

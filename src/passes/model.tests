@@ -71,6 +71,7 @@ fn Model.add(edit self, entry: Entry) {
   rule = exam.near_miss else return
   if points > rule.within_points or @holds(exam.name, entry.date) { return }
   if @rewarded.count(name => name == exam.name) == rule.times { return }
+  if @awarded() is some(day) and day < entry.date { return }
 
   @rewarded.push(exam.name)
   if rule.extends_stay {

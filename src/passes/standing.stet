@@ -376,6 +376,12 @@ fn Standing.record(edit self, entry: Entry) {
       and rule.extends_stay
   }
 
+  // After the day of her award, no failure changes her stay or any pass.
+  claim if old @awarded is some(day) and day < entry.date and entry.outcome is :failed(_) {
+    @stay_ends == old @stay_ends
+      and every name: Text { @progress(name).pass == (old self).progress(name).pass }
+  }
+
   // A near miss earns exactly the extension that was promised, and nothing else earns one.
   spec due = (old self).extension_due(entry)
 
@@ -529,7 +535,7 @@ pub spec fn Standing.is_unbarred(self, exam: Exam, date: Date) -> Bool {
 }
 
 // The extension that an entry should earn: she narrowly failed an exam in which she had no valid
-// pass, and hasn't yet earned it as often as she can.
+// pass, no later than the day of her award, and hasn't yet earned it as often as she can.
 spec fn Standing.extension_due(self, entry: Entry) -> NearMiss? {
   progress = @progress(entry.exam)
   if entry.outcome is :failed(some(points))
@@ -537,7 +543,8 @@ spec fn Standing.extension_due(self, entry: Entry) -> NearMiss? {
       and exam.near_miss is some(rule)
       and points <= rule.within_points
       and progress.extensions < rule.times
-      and not (progress.pass is some(pass) and pass.until >= entry.date) {
+      and not (progress.pass is some(pass) and pass.until >= entry.date)
+      and entry.date <= (@awarded else entry.date) {
     rule
   } else {
     none

@@ -1,4 +1,6 @@
+import random
 import ./samples { day, days, entry }
+import ./worlds
 
 const language = Exam {
   name: "language",
@@ -233,4 +235,24 @@ test "every near-miss rule that's accepted can extend something" {
     standing = Standing(rules, end, exemptions + [missed("2026-02-15", 1)], end)
     standing.stay_ends > end or held.any(name => standing.has_valid_pass(name, day("2028-01-01")))
   })
+}
+
+test "after the day of her award, a failure is the same however narrow it is" (seed: u64) {
+  var rng = random.new(seed)
+  today = worlds.dates[worlds.dates.size - 1]
+  for _ in 0..5 {
+    rules = Frozen.of(worlds.draw_programme(edit rng))
+    history = worlds.draw_history(edit rng, rules, today, today)
+    standing = Standing(rules, today, history, today)
+    award = standing.awarded else continue
+    wide = history.map(done => if done.date > award and done.outcome is :failed(_) {
+      Entry { ..done, outcome: :failed(none) }
+    } else {
+      done
+    })
+
+    other = Standing(rules, today, wide, today)
+    expect standing.stay_ends == other.stay_ends
+    for name, _ in rules.exams { expect standing.progress(name) == other.progress(name) }
+  }
 }
