@@ -20,7 +20,8 @@ SPEC.md is a brief, so these were decided here. The owner may want them otherwis
 4. No sitting counts, or is offered, unless the nurse holds its prerequisites, has an attempt left,
    has served her wait and is within her stay.
 5. A near miss earns the extension that was promised, and nothing else earns one. It never brings
-   back a pass that has expired.
+   back a pass that has expired. No near miss after the day of her award changes her stay or any
+   pass, though it still uses an attempt and starts the wait.
 6. While she has a route to the qualification, a nurse who passes at the sitting called her last
    chance is still in time, if she passes her other exams in time too. If she lets it go by, she has
    to retake the passes that it names, or else has no route left. If a retake, or an exam that leads

@@ -421,11 +421,13 @@ fn Standing.record(edit self, entry: Entry) {
   }
 }
 
-// A voluntary retake earns nothing, or she could gain time by failing on purpose.
+// A voluntary retake earns nothing, or she could gain time by failing on purpose. Nor does a
+// sitting after the day of her award, since an extension is there to let her finish.
 fn Standing.extension_earned(self, exam: Exam, entry: Entry) -> NearMiss? {
   rule = try exam.near_miss
   :failed(some(missed_by)) = entry.outcome else return none
   if missed_by > rule.within_points or @progress(exam.name).extensions >= rule.times { return none }
+  if @awarded is some(day) and day < entry.date { return none }
   if @has_valid_pass(exam.name, entry.date) { none } else { rule }
 }
 
