@@ -167,3 +167,63 @@ test "a near miss counts through the day of the award" with scenarios {
     """
   expect_pages(programme, "Bea,2027-06-14\nDina,2027-06-14\nLuz,2027-06-14", results, expected)
 }
+
+test "a nurse who has used her attempts isn't told that her stay is too short" with scenarios {
+  programme = """
+    \{"qualification": "Registered Nurse", "required": ["N3", "Nursing"], "exams": [
+      \{"name": "N3", "valid_months": 24, "sittings": ["2024-12-01", "2027-07-04"]},
+      \{"name": "Nursing", "prerequisites": ["N3"], "attempt_limit": 2,
+        "sittings": ["2025-02-16", "2026-02-15", "2027-02-14", "2028-02-13"]}]}
+    """
+  results = """
+    Tess,2024-12-01,N3,passed,,
+    Tess,2025-02-16,Nursing,failed,,
+    Tess,2026-02-15,Nursing,failed,,
+    """
+  expected = """
+    Tess, on 2027-01-08
+    The stay ends on 2027-06-14.
+      Exam     Pass                      Attempts  May sit next
+      N3       expired after 2026-11-30  1         nothing within the stay
+      Nursing  none                      2 of 2    no attempts left
+    No route to Registered Nurse was found: no attempts at Nursing are left.
+    """
+  expect_pages(programme, "Tess,2027-06-14", results, expected)
+}
+
+test "she lacks a prerequisite only while she lacks the exam that needs it" with scenarios {
+  programme = """
+    \{"qualification": "Registered Nurse", "required": ["N3", "Nursing"], "exams": [
+      \{"name": "N5", "attempt_limit": 1, "sittings": ["2026-07-05", "2027-07-04"]},
+      \{"name": "N3", "sittings": ["2027-07-04"]},
+      \{"name": "Skills", "prerequisites": ["N5"], "sittings": ["2027-10-03"]},
+      \{"name": "Nursing", "prerequisites": ["Skills"], "sittings": ["2027-02-14", "2028-02-13"]}]}
+    """
+  results = """
+    Nina,2026-07-05,N5,failed,,
+    Cora,2026-07-05,N5,failed,,
+    Cora,2026-08-01,Skills,exempt,,
+    """
+  expected = """
+    Nina, on 2027-01-08
+    The stay ends on 2027-06-14.
+      Exam     Pass  Attempts  May sit next
+      N5       none  1 of 1    no attempts left
+      N3       none  0         nothing within the stay
+      Skills   none  0         nothing within the stay
+      Nursing  none  0         needs Skills
+    No route to Registered Nurse was found: no attempts at N5 are left.
+
+    Cora, on 2027-01-08
+    The stay ends on 2027-06-14.
+      Exam     Pass             Attempts  May sit next
+      N5       none             1 of 1    no attempts left
+      N3       none             0         nothing within the stay
+      Skills   exempt for good  0         nothing within the stay
+      Nursing  none             0         2027-02-14
+    No route to Registered Nurse was found: the stay ends on 2027-06-14, too soon for N3.
+    Deadlines (meeting them may not be enough):
+      2027-02-14  Nursing  after this, the stay ends on 2027-06-14, too soon for Nursing
+    """
+  expect_pages(programme, "Nina,2027-06-14\nCora,2027-06-14", results, expected)
+}
