@@ -2,6 +2,7 @@
 part chances
 
 import time { Date }
+import ./lacks
 import ./plans { Plan, Sitting, is_route }
 import ./programme { Exam, is_rising }
 import ./routes { Obstacle, Route }
@@ -31,6 +32,11 @@ pub fn of(standing: Standing) -> Outlook {
     :off_course(obstacle) => standing.awarded is none
       and obstacle.applies_to(standing)
       and every plan: Plan { not is_route(standing, plan) }
+  }
+
+  // If she has no attempts left at an exam that she lacks, that's the reason that she's given.
+  claim if standing.awarded is none and lacks.has_spent_exam(standing) {
+    result.prospect is :off_course(:no_attempts_left(name)) and lacks.is_first_spent(standing, name)
   }
 
   // If she passes at a last chance she's still in time, and if she lets it go by, its loss follows.

@@ -359,3 +359,28 @@ test "the outlook is right on the day of a near miss too" (seed: u64) {
   check_repeats(world)
   check_reasons(world)
 }
+
+// The exams that she lacks and has no attempts left at, in the programme's order.
+fn World.spent_exams(self) -> List<Text> {
+  exams = @standing.programme.exams
+  var wanted = copy @standing.programme.required, lacked = Set<Text>()
+  while wanted.pop() is some(name) {
+    if not @standing.has_valid_pass(name, @standing.today) and lacked.add(name) {
+      wanted.extend(exams[name].prerequisites)
+    }
+  }
+
+  exams.keys().filter(
+    name => lacked.has(name) and exams[name].attempt_limit == @standing.progress(name).attempts
+  )
+}
+
+test "a nurse with no attempts left at an exam that she lacks is told of the first" (seed: u64) {
+  var rng = random.new(seed)
+  for rules in [worlds.draw_programme(edit rng), worlds.draw_chain(edit rng)] {
+    world = draw_nurse(edit rng, Frozen.of(rules), worlds.dates)
+    if world.standing.awarded is none and world.spent_exams().first() is some(name) {
+      expect of(world.standing).prospect == :off_course(:no_attempts_left(name))
+    }
+  }
+}
