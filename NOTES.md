@@ -6,10 +6,9 @@ SPEC.md is a brief, so these were decided here. The owner may want them otherwis
 - **Should a nurse who needs two more passes in one exam be given dates?** She gets none, and her
   page begins "No route", though she can still qualify. So she can miss the first of them unwarned.
   The alternative is to plan repeats as routes, which is slow in large programmes.
-- **If several things are in her way, which is named?** The first that the search meets. A nurse with
-  no attempts left at Nursing may be told only that her stay is too short for N3, and one whose stay
-  ends on the last listed sitting only that no more are listed. Mending that one thing won't help
-  her. The alternative is to name them all.
+- **Should a qualified nurse be told that she has no attempts left at an exam that she lacks?** By
+  rule 8's definition she lacks a required exam once its pass expires. But her award stands (rule 1)
+  and she has no "No route" line, so it shows only in that exam's row, as "2 of 2".
 
 ## Rules that must always hold
 1. A nurse is qualified only if all her required passes were valid on the same day. She is qualified
@@ -33,6 +32,10 @@ SPEC.md is a brief, so these were decided here. The owner may want them otherwis
    which something ends before that exam's next listed sitting. That's her stay, or else a pass
    that's the exam's prerequisite or is required along with it. An exam's final listed sitting is
    never one, since its next isn't known.
+8. Until she's qualified, a nurse with no attempts left at an exam that she lacks is always told so,
+   whatever else is in her way. Of several, the first in the programme is named. She *lacks* an exam
+   if she has no valid pass in it today, and it's either required or a prerequisite of an exam that
+   she lacks.
 
 ## Other rules that a user would notice
 - Each last chance is worked out alone, so she may not be able to meet them all together.
@@ -48,6 +51,7 @@ SPEC.md is a brief, so these were decided here. The owner may want them otherwis
   it twice more, the report says so, and gives no dates for that. If her attempt limits rule that
   out, it says instead that too few attempts are left. That check stops after a fixed amount of work,
   under a second's, and the report then says that there are too many ways to check.
+- Apart from rule 8, if several things are in her way, the first that the search meets is named.
 - A past sitting with no entry counts as one that she didn't enter, even if its result is awaited. A
   sitting today is open until it has an entry.
 - Different exams may be sat on the same day. That day's exemptions count first, then its passes,

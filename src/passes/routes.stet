@@ -5,6 +5,7 @@
 // have to. So the route that it settles on has no needless retake, no other route has any of its
 // exams earlier, and if it runs out of sittings then there's no route.
 import time { Date }
+import ./lacks
 import ./plans { Plan, is_no_later, is_route }
 import ./programme { Exam, is_rising }
 import ./repeats { Calendar }
@@ -56,12 +57,25 @@ spec fn is_open(standing: Standing, name: Str, date: Date) -> Bool {
 // Fails with an Obstacle if there's no route.
 pub fn earliest(standing: Standing) -> Route {
   claim if fails obstacle { obstacle.applies_to(standing) }
+  claim if lacks.has_spent_exam(standing) {
+    fails obstacle and obstacle is :no_attempts_left(name) and lacks.is_first_spent(standing, name)
+  }
+
   claim if succeeds {
     identical(result.standing, standing) and is_route(standing, result.sittings)
   }
 
   claim every plan: Plan {
     if is_route(standing, plan) { succeeds and result.leads_to(plan) }
+  }
+
+  // The search names the first obstacle that it meets, which may be one that she could get past.
+  if lacks.first_spent(standing) is some(name) {
+    prove every plan: Plan { not is_route(standing, plan) } by {
+      if is_route(standing, plan) { lacks.spent_exam_leaves_no_route(standing, plan) }
+    }
+
+    fail Obstacle.no_attempts_left(name)
   }
 
   var calendar = Calendar()
