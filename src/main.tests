@@ -227,3 +227,66 @@ test "she lacks a prerequisite only while she lacks the exam that needs it" with
     """
   expect_pages(programme, "Nina,2027-06-14\nCora,2027-06-14", results, expected)
 }
+
+const rosas_way = """
+  Registered Nurse takes two or more further passes in one exam. One way:
+    2027-07-04  N3
+    2027-10-03  Skills
+    2028-12-03  N3
+    2029-02-18  Nursing
+  """
+
+test "a nurse who has to pass an exam twice more is shown a way" with scenarios {
+  programme = """
+    \{"qualification": "Registered Nurse", "required": ["N3", "Nursing"], "exams": [
+      \{"name": "N3", "valid_months": 12, "sittings": ["2027-07-04", "2028-12-03"]},
+      \{"name": "Skills", "prerequisites": ["N3"], "sittings": ["2027-10-03"]},
+      \{"name": "Nursing", "prerequisites": ["Skills"], "sittings": ["2029-02-18"]}]}
+    """
+  expected = """
+    Rosa, on 2027-01-08
+    The stay ends on 2029-06-14.
+      Exam     Pass  Attempts  May sit next
+      N3       none  0         2027-07-04
+      Skills   none  0         needs N3
+      Nursing  none  0         needs Skills
+    {rosas_way}
+    """
+  expect_pages(programme, "Rosa,2029-06-14", "", expected)
+}
+
+test "she's shown a way only if she has the attempts, and has deadlines either way" with scenarios {
+  programme = """
+    \{"qualification": "Registered Nurse", "required": ["N3", "Nursing"], "exams": [
+      \{"name": "N3", "valid_months": 12, "attempt_limit": 2,
+        "sittings": ["2026-12-06", "2027-07-04", "2028-12-03", "2029-07-01"]},
+      \{"name": "Skills", "prerequisites": ["N3"], "sittings": ["2027-10-03"]},
+      \{"name": "Nursing", "prerequisites": ["Skills"], "sittings": ["2029-02-18"]}]}
+    """
+  results = """
+    Rosa,2026-12-06,N3,excused,,
+    Mila,2026-12-06,N3,absent,,
+    """
+  expected = """
+    Rosa, on 2027-01-08
+    The stay ends on 2029-06-14.
+      Exam     Pass  Attempts  May sit next
+      N3       none  0 of 2    2027-07-04
+      Skills   none  0         needs N3
+      Nursing  none  0         needs Skills
+    {rosas_way}
+    Deadlines (meeting them may not be enough):
+      2028-12-03  N3  after this, the stay ends on 2029-06-14, too soon for N3
+
+    Mila, on 2027-01-08
+    The stay ends on 2029-06-14.
+      Exam     Pass  Attempts  May sit next
+      N3       none  1 of 2    2027-07-04
+      Skills   none  0         needs N3
+      Nursing  none  0         needs Skills
+    No route to Registered Nurse was found: too few attempts are left to renew a pass that would expire.
+    Deadlines (meeting them may not be enough):
+      2028-12-03  N3  after this, the stay ends on 2029-06-14, too soon for N3
+    """
+  expect_pages(programme, "Rosa,2029-06-14\nMila,2029-06-14", results, expected)
+}
