@@ -1,4 +1,4 @@
-import random
+import random { Rng }
 import ./passes/programme { Programme }
 import ./passes/samples { candidate, day, days, entry, language, nursing }
 import ./passes/standing { Entry }
@@ -73,6 +73,64 @@ test "a retake is called voluntary exactly when she can do without it" (seed: u6
       standing.has_valid_pass(name, periods.for_good) or can_do_without(nurse, standing, name)
     expect row.ends_with("(voluntary)") == (is_retake and is_needless)
     expect row.ends_with("(renewal)") == (is_retake and not is_needless)
+  }
+}
+
+// Draws nurses until one can qualify only by repeats. outlook.tests checks who that's said of.
+fn draw_repeater(edit rng: Rng, is_chain: Bool) -> (Candidate, Standing) {
+  loop {
+    rules = Frozen.of(
+      if is_chain { worlds.draw_chain(edit rng) } else { worlds.draw_programme(edit rng) }
+    )
+    today = worlds.one_of(edit rng, worlds.dates[..8])
+    stay_ends = worlds.one_of(edit rng, worlds.dates[20..])
+    history = worlds.draw_history(edit rng, rules, stay_ends, today)
+    standing = Standing(rules, stay_ends, history, today)
+    if outlook.of(standing).prospect is :off_course(:needs_repeats) {
+      return (Candidate { name: "Ana", stay_ends, history }, standing)
+    }
+  }
+}
+
+// Reads the way back from a page, as the results that she'd have if she passed each sitting.
+fn way_on(text: Str) -> List<Entry> {
+  (_, rest) = text.cut_text("\nNurse takes two or more further passes in one exam. One way:\n")
+  var passes = List<Entry>()
+  for line in (rest else "").lines() {
+    [date, exam] = line.words().list() else break
+    passes.push(entry(date, exam, :passed))
+  }
+
+  passes
+}
+
+// Says whether the rules accept all of these results, and award the qualification.
+fn qualifies_by(nurse: Candidate, rules: Frozen<Programme>, passes: [Entry]) -> Bool {
+  after = Standing(rules, nurse.stay_ends, nurse.history + passes, periods.for_good) catch _ {
+    return false
+  }
+
+  after.awarded is not none
+}
+
+test "a nurse who can qualify by repeats is shown a way that works, with nothing to spare" (
+  seed: u64,
+) {
+  set_time_limit(120s)
+  var rng = random.new(seed)
+  (nurse, standing) = draw_repeater(edit rng, is_chain: seed % 4 != 0)
+  rules = standing.programme
+  text = page(nurse, standing)
+  expect not text.contains("No route")
+
+  way = way_on(text)
+  expect qualifies_by(nurse, rules, way)
+  expect way.all(pass => pass.date >= standing.today)
+  expect way == way.sorted_by(
+    pass => (pass.date, rules.exams.position(pass.exam) else panic("she passed it"))
+  )
+  for at in 0..way.size {
+    expect not qualifies_by(nurse, rules, way[..at] + way[at + 1..])
   }
 }
 
