@@ -3,9 +3,6 @@
 ## Open questions about the spec
 SPEC.md is a brief, so these were decided here. The owner may want them otherwise.
 
-- **Should a nurse who needs two more passes in one exam be given dates?** She gets none, and her
-  page begins "No route", though she can still qualify. So she can miss the first of them unwarned.
-  The alternative is to plan repeats as routes, which is slow in large programmes.
 - **Should a qualified nurse be told that she has no attempts left at an exam that she lacks?** By
   rule 8's definition she lacks a required exam once its pass expires. But her award stands (rule 1)
   and she has no "No route" line, so it shows only in that exam's row, as "2 of 2".
@@ -26,16 +23,19 @@ SPEC.md is a brief, so these were decided here. The owner may want them otherwis
    to retake the passes that it names, or else has no route left. If a retake, or an exam that leads
    to it, can't wait until she has let that sitting go by, it has a last chance of its own, which
    says what she gives up without it.
-7. A nurse with no route is told so, and is shown "Deadlines (meeting them may not be enough)" in
-   place of "Last chances", since they don't promise that she can qualify. They are exactly the
-   sittings that she may take as things stand, in an exam in which she has no valid pass, after
-   which something ends before that exam's next listed sitting. That's her stay, or else a pass
-   that's the exam's prerequisite or is required along with it. An exam's final listed sitting is
-   never one, since its next isn't known.
+7. A nurse with no route is told so, or is shown a way (rule 9). She gets "Deadlines (meeting them may
+   not be enough)" in place of "Last chances", since they don't promise that she can qualify. They
+   are exactly the sittings that she may take as things stand, in an exam in which she has no valid
+   pass, after which something ends before that exam's next listed sitting. That's her stay, or else
+   a pass that's the exam's prerequisite or is required along with it. An exam's final listed
+   sitting is never one, since its next isn't known.
 8. Until she's qualified, a nurse with no attempts left at an exam that she lacks is always told so,
    whatever else is in her way. Of several, the first in the programme is named. She *lacks* an exam
    if she has no valid pass in it today, and it's either required or a prerequisite of an exam that
    she lacks.
+9. A nurse who can qualify only by two or more further passes in one exam is shown one way, in place
+   of the "No route" line. If she passes every sitting of it, each result is accepted and she is
+   qualified. No single sitting could be left out.
 
 ## Other rules that a user would notice
 - Each last chance is worked out alone, so she may not be able to meet them all together.
@@ -47,10 +47,10 @@ SPEC.md is a brief, so these were decided here. The owner may want them otherwis
 - A result takes effect on the day of its sitting, and opens the next stage from the day after.
 - Nobody sits after her stay. But the stay limits only sittings, so a later exemption can still
   complete the qualification.
-- A route has at most one more pass in each exam. If a pass is so short-lived that she'd have to gain
-  it twice more, the report says so, and gives no dates for that. If her attempt limits rule that
-  out, it says instead that too few attempts are left. That check stops after a fixed amount of work,
-  under a second's, and the report then says that there are too many ways to check.
+- If her attempt limits rule out every way with repeats, the report says that too few attempts are
+  left. That check stops after a fixed amount of work, and the report then says that there are too
+  many ways to check, and shows none.
+- A nurse who has a route is shown no way with repeats, though a last chance may warn of needing one.
 - Apart from rule 8, if several things are in her way, the first that the search meets is named.
 - A past sitting with no entry counts as one that she didn't enter, even if its result is awaited. A
   sitting today is open until it has an entry.

@@ -96,6 +96,11 @@ fn prospect_lines(standing: Standing, prospect: Prospect) -> List<Text> {
   title = standing.programme.qualification
   match prospect {
     :qualified(date) => ["{title} was awarded on {date}."]
+    :off_course(:needs_repeats(way)) => {
+      var lines: List<Text> = ["{title} takes two or more further passes in one exam. One way:"]
+      lines.extend(indented(way.map(sitting => ["{sitting.date}", sitting.exam])))
+      lines
+    }
     :off_course(obstacle) => ["No route to {title} was found: {obstacle_text(standing, obstacle)}."]
     :on_course(stages) => {
       var lines: List<Text> = ["Still to pass for {title}, with the sittings that are in time:"]
@@ -139,7 +144,7 @@ fn obstacle_text(standing: Standing, obstacle: Obstacle) -> Text {
     :stay_ends(name) =>
       (name, "the stay {ends_text(standing, standing.stay_ends)}, too soon for {name}")
     :no_sitting_listed(name) => (name, "no sitting of {name} is listed that would do")
-    :needs_repeats => return "it would take two or more further passes in one exam"
+    :needs_repeats(_) => return "it would take two or more further passes in one exam"
     :too_few_attempts => return "too few attempts are left to renew a pass that would expire"
     :repeats_unchecked => return "repeating exams might do, but there are too many ways to check against the attempt limits"
   }

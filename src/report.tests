@@ -86,7 +86,7 @@ fn draw_repeater(edit rng: Rng, is_chain: Bool) -> (Candidate, Standing) {
     stay_ends = worlds.one_of(edit rng, worlds.dates[20..])
     history = worlds.draw_history(edit rng, rules, stay_ends, today)
     standing = Standing(rules, stay_ends, history, today)
-    if outlook.of(standing).prospect is :off_course(:needs_repeats) {
+    if outlook.of(standing).prospect is :off_course(:needs_repeats(_)) {
       return (Candidate { name: "Ana", stay_ends, history }, standing)
     }
   }
@@ -144,13 +144,29 @@ test "a wait is given as the reason only if nothing else is in the way" {
 test "a second pass is suggested only to a nurse who has the attempts for it" {
   first_only = Exam { ..nursing, sittings: days("2028-02-13") }
   practical = Exam { name: "practical", sittings: days("2029-03-01"), prerequisites: ["nursing"] }
-  for (attempt_limit, reason) in [
-    (2, "it would take two or more further passes in one exam"),
-    (1, "too few attempts are left to renew a pass that would expire"),
+  for (attempt_limit, line) in [
+    (2, "Nurse takes two or more further passes in one exam. One way:"),
+    (
+      1,
+      "No route to Nurse was found: too few attempts are left to renew a pass that would expire.",
+    ),
   ] {
     exams = [Exam { ..language, valid_months: 12, attempt_limit }, first_only, practical]
-    expect page_for(exams, "2029-12-31").contains("\nNo route to Nurse was found: {reason}.\n")
+    expect page_for(exams, "2029-12-31").contains("\n{line}\n")
   }
+}
+
+test "a nurse who has a route is only warned of repeats" {
+  exams = [
+    Exam { ..language, valid_months: 12 },
+    Exam { ..nursing, sittings: days("2028-02-13") },
+    Exam { name: "practical", sittings: days("2028-03-01 2029-03-01"), prerequisites: ["nursing"] },
+  ]
+  text = page_for(exams, "2029-12-31")
+  expect text.contains("\nLast chances:\n") and not text.contains("One way")
+  expect text.ends_with(
+    "  2028-03-01  practical  after this, it would take two or more further passes in one exam\n"
+  )
 }
 
 test "a stay that's over, and an exam that's no longer held, are given as reasons" {

@@ -36,6 +36,6 @@ for seed in $(seq 200); do
 
   timeout 20 "$PROGRAM" programme.json candidates.csv results.csv --on 2027-01-08 > out ||
     { echo "programme $seed failed or took too long"; exit 1; }
-  grep -qE '^(Still to pass for|No route to) Nurse' out ||
+  grep -qE '^(Still to pass for Nurse|No route to Nurse|Nurse takes two or more)' out ||
     { echo "programme $seed has no outlook:"; cat out; exit 1; }
 done

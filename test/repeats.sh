@@ -12,7 +12,7 @@ expect() {
     printf "{\"qualification\": \"Nurse\", \"required\": [\"e%d\"], \"exams\": [", exams
     for (exam = 1; exam <= exams; exam++) {
       printf "%s{\"name\": \"e%d\", \"valid_months\": 3, ", (exam > 1 ? "," : ""), exam
-      printf "\"attempt_limit\": %d, \"prerequisites\": [%s], \"sittings\": [", limit, earlier
+      printf "\"attempt_limit\": %s, \"prerequisites\": [%s], \"sittings\": [", limit, earlier
       for (month = 0; month < 120; month++)
         printf "%s\"%d-%02d-15\"", (month ? "," : ""), 2026 + int(month / 12), month % 12 + 1
       printf "]}"
@@ -27,9 +27,12 @@ expect() {
 }
 
 # A pass in e1 covers the next two sittings, and seven exams need it, so it takes four.
-expect 8 4 'it would take two or more further passes in one exam'
+expect 8 4 'Nurse takes two or more further passes in one exam. One way:'
 expect 8 3 'too few attempts are left to renew a pass that would expire'
 
 # With 12 exams it takes six. Ruling out every way to do it in five would take many minutes.
-expect 12 6 'it would take two or more further passes in one exam'
+expect 12 6 'Nurse takes two or more further passes in one exam. One way:'
 expect 12 5 'repeating exams might do, but there are too many ways to check against the attempt limits'
+
+# With no limit, 24 exams make a way of about 100 sittings, and each is checked for being needed.
+expect 24 null 'Nurse takes two or more further passes in one exam. One way:'

@@ -59,6 +59,44 @@ test "a sitting today is in time if today's near miss would extend its pass" {
   for _ in 0..5 { check_against_every_route(draw_world(edit rng)) }
 }
 
+test "a way goes by date and then by the programme's order, and has a shared pass once" {
+  spring = days("2027-02-14")
+  exams = [
+    Exam { name: "language", sittings: days("2027-02-01 2027-08-01"), valid_months: 1 },
+    Exam { name: "theory", sittings: spring, prerequisites: ["language"] },
+    Exam { name: "ethics", sittings: spring, prerequisites: ["language"] },
+    Exam { name: "practical", sittings: spring, prerequisites: ["language"] },
+    Exam { name: "nursing", sittings: days("2027-08-14"), prerequisites: ["language"] },
+  ]
+  way: List<Sitting> = [
+    Sitting { exam: "language", date: day("2027-02-01") },
+    Sitting { exam: "theory", date: day("2027-02-14") },
+    Sitting { exam: "ethics", date: day("2027-02-14") },
+    Sitting { exam: "practical", date: day("2027-02-14") },
+    Sitting { exam: "language", date: day("2027-08-01") },
+    Sitting { exam: "nursing", date: day("2027-08-14") },
+  ]
+  expect of(candidate(exams, "2029-12-31")).prospect == :off_course(:needs_repeats(way))
+}
+
+test "a way has no pass that another one makes needless" {
+  // The search takes language in April for nursing, though the pass from May covers that too.
+  exams = [
+    Exam { name: "language", sittings: days("2027-02-01 2027-04-01 2027-05-01"), valid_months: 3 },
+    Exam { name: "theory", sittings: days("2027-04-01"), prerequisites: ["language"] },
+    Exam { name: "nursing", sittings: days("2027-06-01"), prerequisites: ["language", "theory"] },
+    Exam { name: "practical", sittings: days("2027-07-01"), prerequisites: ["nursing"] },
+  ]
+  way: List<Sitting> = [
+    Sitting { exam: "language", date: day("2027-02-01") },
+    Sitting { exam: "theory", date: day("2027-04-01") },
+    Sitting { exam: "language", date: day("2027-05-01") },
+    Sitting { exam: "nursing", date: day("2027-06-01") },
+    Sitting { exam: "practical", date: day("2027-07-01") },
+  ]
+  expect of(candidate(exams, "2029-12-31")).prospect == :off_course(:needs_repeats(way))
+}
+
 test "a qualified nurse has no last chances" {
   history = [entry("2027-01-08", "language", :exempt(day("2027-01-08")))]
   expect of(candidate([language], "2028-06-14", history))
@@ -217,7 +255,7 @@ test "a nurse who'd qualify by passing every sitting is never told that she can'
           continue
         }
 
-        expect outcome.awarded is none or obstacle == :needs_repeats
+        expect outcome.awarded is none or obstacle is :needs_repeats(_)
         history.push(pass)
       }
     }
@@ -288,9 +326,9 @@ fn check_repeats(world: World) {
   })
 
   for reason in world.reasons() {
-    expect world.can_qualify_despite(reason) == (reason.obstacle is :needs_repeats)
+    expect world.can_qualify_despite(reason) == (reason.obstacle is :needs_repeats(_))
     expect unlimited.can_qualify_despite(reason)
-      == (reason.obstacle is :needs_repeats | :too_few_attempts)
+      == (reason.obstacle is :needs_repeats(_) | :too_few_attempts)
   }
 }
 
@@ -332,7 +370,7 @@ fn check_reasons(world: World) {
         expect free.routes_despite(reason).is_empty()
         for plan in with_more_dates.routes_despite(reason) { expect extra.has(plan[name]) }
       }
-      :needs_repeats | :too_few_attempts => expect world.routes_despite(reason).is_empty()
+      :needs_repeats(_) | :too_few_attempts => expect world.routes_despite(reason).is_empty()
       :repeats_unchecked => panic("a programme this small can be checked in full")
     }
   }

@@ -63,7 +63,9 @@ pub spec fn is_route_with_repeats(standing: Standing, sittings: [Sitting]) -> Bo
       may_enter(standing, sitting.exam, sitting.date)
         and is_prepared_by(standing, sittings, sitting)
     })
-    and any day: Date { all_hold_on(standing, sittings, day) }
+    and any day: Date {
+      day >= standing.today and all_hold_on(standing, sittings, day)
+    }
 }
 
 pub spec fn is_within_limits(standing: Standing, sittings: [Sitting]) -> Bool {
@@ -88,4 +90,21 @@ pub spec fn all_hold_on(standing: Standing, sittings: [Sitting], day: Date) -> B
       sat.exam == name and sat.date <= day and lasts_until(standing, name, sat.date, day)
     }
   }
+}
+
+// A route with repeats, in order of date, from which no sitting could be left out.
+pub spec fn is_way(standing: Standing, way: [Sitting]) -> Bool {
+  is_route_with_repeats(standing, way)
+    and is_in_order(way)
+    and every at in 0..way.size { is_needed(standing, way, at) }
+}
+
+pub spec fn is_in_order(way: [Sitting]) -> Bool {
+  every at in 0..way.size {
+    every earlier in 0..at { way[earlier].date <= way[at].date }
+  }
+}
+
+pub spec fn is_needed(standing: Standing, way: [Sitting], at: Int) -> Bool {
+  0 <= at < way.size and not is_route_with_repeats(standing, way[..at] + way[at + 1..])
 }

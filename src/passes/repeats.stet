@@ -74,6 +74,94 @@ pub fn within_limits(
   Draft { standing, calendar }.completed(edit steps_left)
 }
 
+// Puts sittings that would qualify her in order, and leaves out each one that she can do without.
+// The search can leave some to spare, or even have one twice, since it puts each off by itself.
+pub fn trimmed(standing: Standing, sittings: [Sitting]) -> List<Sitting> {
+  proved require plans.is_route_with_repeats(standing, sittings)
+  claim plans.is_way(standing, result)
+
+  var way = sittings.sorted_by(
+    sitting => (
+      sitting.date,
+      standing.programme.exams.position(sitting.exam) else panic("she may enter it"),
+    )
+  )
+
+  // Only later sittings can need an earlier one, so one pass from the end is enough.
+  for at in reverse 0..sittings.size {
+    invariant at <= way.size, plans.is_route_with_repeats(standing, way)
+    invariant plans.is_in_order(way)
+    invariant every kept in at..way.size { plans.is_needed(standing, way, kept) }
+
+    shorter = way[..at] + way[at + 1..]
+    if are_enough(standing, shorter) {
+      prove every kept in at..shorter.size { plans.is_needed(standing, shorter, kept) } by {
+        stays_needed(standing, way, at, kept + 1)
+      }
+
+      way = shorter
+    }
+  }
+
+  way
+}
+
+// Leaving out an earlier sitting never lets her do without a later one that she needed.
+proof fn stays_needed(standing: Standing, way: [Sitting], gone: Int, kept: Int) {
+  require 0 <= gone < kept < way.size, plans.is_in_order(way)
+  require plans.is_route_with_repeats(standing, way), plans.is_needed(standing, way, kept)
+  claim plans.is_needed(standing, way[..gone] + way[gone + 1..], kept - 1)
+}
+
+// Says whether she'd have the prerequisites for each of these sittings, and would qualify.
+fn are_enough(standing: Standing, sittings: [Sitting]) -> Bool {
+  proved require plans.is_within_limits(standing, sittings)
+  proved require every sitting in sittings { plans.may_enter(standing, sitting.exam, sitting.date) }
+  claim result == plans.is_route_with_repeats(standing, sittings)
+
+  for sitting in sittings {
+    prerequisites = standing.programme.exams[sitting.exam].prerequisites
+    if not prerequisites.all(name => has_gained(standing, sittings, name, sitting.date)) {
+      return false
+    }
+  }
+
+  days = [standing.today] + sittings.map(sitting => sitting.date)
+
+  // If she holds them all on some day, she did on the last of these before it.
+  prove every day: Date {
+    if day >= standing.today and plans.all_hold_on(standing, sittings, day) {
+      days.filter(date => date <= day).max() is some(last)
+        and days.has(last)
+        and plans.all_hold_on(standing, sittings, last)
+    }
+  }
+
+  days.any(day => holds_all(standing, sittings, day))
+}
+
+fn holds_all(standing: Standing, sittings: [Sitting], day: Date) -> Bool {
+  claim result == plans.all_hold_on(standing, sittings, day)
+
+  standing.programme.required.all(name => holds(standing, sittings, name, day))
+}
+
+fn holds(standing: Standing, sittings: [Sitting], name: Str, day: Date) -> Bool {
+  standing.has_valid_pass(name, day)
+    or sittings.any(
+      sat => sat.exam == name
+        and sat.date <= day <= standing.next_pass_end(standing.programme.exams[name], sat.date)
+    )
+}
+
+fn has_gained(standing: Standing, sittings: [Sitting], name: Str, day: Date) -> Bool {
+  standing.meets_prerequisite(name, day)
+    or sittings.any(
+      sat => sat.exam == name
+        and sat.date < day <= standing.next_pass_end(standing.programme.exams[name], sat.date)
+    )
+}
+
 // What a pass is needed for. A sitting is given by its position in the draft.
 type Purpose = award | sitting(Size)
 
@@ -117,30 +205,19 @@ fn Draft.unmet_need(self) -> Need? {
 
   for position, sitting in reverse @sittings {
     prerequisites = @exam(sitting.exam).prerequisites
-    if prerequisites.last_where(name => not @has_gained(name, sitting.date)) is some(exam) {
+    if prerequisites.last_where(name => not has_gained(@standing, @sittings, name, sitting.date))
+        is some(exam) {
       return Need { exam, purpose: :sitting(position) }
     }
   }
 
   day = @award_day()
   Need {
-    exam: try @standing.programme.required.last_where(name => not @holds(name, day)),
+    exam: try @standing.programme.required.last_where(
+      name => not holds(@standing, @sittings, name, day)
+    ),
     purpose: :award,
   }
-}
-
-fn Draft.holds(self, name: Str, day: Date) -> Bool {
-  @standing.has_valid_pass(name, day)
-    or @sittings.any(
-      sat => sat.exam == name and sat.date <= day <= @standing.next_pass_end(@exam(name), sat.date)
-    )
-}
-
-fn Draft.has_gained(self, name: Str, day: Date) -> Bool {
-  @standing.meets_prerequisite(name, day)
-    or @sittings.any(
-      sat => sat.exam == name and sat.date < day <= @standing.next_pass_end(@exam(name), sat.date)
-    )
 }
 
 // A need can share a pass that's in the draft, or have its own. With no limit, sharing gains

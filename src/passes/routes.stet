@@ -6,17 +6,18 @@
 // exams earlier, and if it runs out of sittings then there's no route.
 import time { Date }
 import ./lacks
-import ./plans { Plan, is_no_later, is_route }
+import ./plans { Plan, Sitting, is_no_later, is_route }
 import ./programme { Exam, is_rising }
 import ./repeats { Calendar }
 import ./standing { Standing }
 
 pub type Obstacle =
   | no_attempts_left(exam: Text)
-  | stay_ends(exam: Text)  // Any sitting that would do is after her stay.
+  | stay_ends(exam: Text)          // Any sitting that would do is after her stay.
   | no_sitting_listed(exam: Text)  // More dates in the programme might open a route.
-  | needs_repeats  // She can finish, but only by passing one exam two or more times from here.
-  | too_few_attempts  // Such repeats would do, but her attempt limits rule them out.
+  // She can finish, but only by passing one exam two or more times from here. This is one way.
+  | needs_repeats(way: List<Sitting>)
+  | too_few_attempts   // Such repeats would do, but her attempt limits rule them out.
   | repeats_unchecked  // They'd do, but there are too many ways to check against her limits.
 
 // What an obstacle says of her attempts, her stay and the listed sittings is so.
@@ -31,9 +32,7 @@ pub spec fn Obstacle.applies_to(self, standing: Standing) -> Bool {
     :no_sitting_listed(name) => exams.get(name) is some(exam)
       and standing.has_attempt_left(exam)
       and standing.today <= standing.stay_ends
-    :needs_repeats => any sittings: List<plans.Sitting> {
-      plans.is_route_with_repeats(standing, sittings)
-    }
+    :needs_repeats(way) => plans.is_way(standing, way)
     :too_few_attempts | :repeats_unchecked => true  // These are only tested.
   }
 }
@@ -398,7 +397,7 @@ fn Route.explain(self, take obstacle: Obstacle) -> Obstacle {
   reachable = repeats.reachable(@standing, @calendar)
   if not repeats.would_qualify(@standing, reachable) { return obstacle }
   match repeats.within_limits(@standing, reachable) {
-    :found(_) => :needs_repeats
+    :found(sittings) => :needs_repeats(repeats.trimmed(@standing, sittings))
     :ruled_out => :too_few_attempts
     :undecided => :repeats_unchecked
   }

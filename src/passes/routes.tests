@@ -49,7 +49,7 @@ test "she isn't written off if passing an exam twice would do" {
   practical = Exam { name: "practical", sittings: days("2029-03-01"), prerequisites: ["nursing"] }
   first_only = Exam { ..nursing, sittings: days("2028-02-13") }
   standing = candidate([Exam { ..language, valid_months: 12 }, first_only, practical], "2029-12-31")
-  expect earliest(standing) fails :needs_repeats
+  expect earliest(standing) fails :needs_repeats(_)
 }
 
 // Each stage needs the language pass, which lasts a month, and they're half a year apart.
@@ -70,7 +70,7 @@ fn needing_three_passes(attempt_limit: Int, history: [Entry] = []) -> Standing {
 test "repeats are suggested only if she has an attempt for each" {
   excused = [entry("2026-12-01", "language", :excused)]
   for standing in [needing_three_passes(3), needing_three_passes(3, excused)] {
-    expect earliest(standing) fails :needs_repeats
+    expect earliest(standing) fails :needs_repeats(_)
   }
 
   absent = [entry("2026-12-01", "language", :absent)]
@@ -102,5 +102,5 @@ test "repeats can start from a pass today that today's near miss would extend" {
     Exam { name: "nursing", sittings: days("2027-06-01"), prerequisites: ["language"] },
   ]
   standing = candidate(exams, "2029-12-31", [entry("2027-01-08", "theory", :failed(5))])
-  expect earliest(standing) fails :needs_repeats
+  expect earliest(standing) fails :needs_repeats(_)
 }
