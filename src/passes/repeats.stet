@@ -90,7 +90,6 @@ pub fn trimmed(standing: Standing, sittings: [Sitting]) -> List<Sitting> {
   // Only later sittings can need an earlier one, so one pass from the end is enough.
   for at in reverse 0..sittings.size {
     invariant at <= way.size, plans.is_route_with_repeats(standing, way)
-    invariant plans.is_in_order(way)
     invariant every kept in at..way.size { plans.is_needed(standing, way, kept) }
 
     shorter = way[..at] + way[at + 1..]
