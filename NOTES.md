@@ -34,8 +34,8 @@ SPEC.md is a brief, so these were decided here. The owner may want them otherwis
    if she has no valid pass in it today, and it's either required or a prerequisite of an exam that
    she lacks.
 9. A nurse who can qualify only by two or more further passes in one exam is shown one way, in place
-   of the "No route" line. If she passes every sitting of it, each result is accepted and she is
-   qualified. No single sitting could be left out.
+   of the "No route" line, unless the check of repeats reaches its limit. If she passes every sitting
+   of it, each result is accepted and she is qualified. No single sitting could be left out.
 
 ## Other rules that a user would notice
 - Each last chance is worked out alone, so she may not be able to meet them all together.
@@ -48,8 +48,8 @@ SPEC.md is a brief, so these were decided here. The owner may want them otherwis
 - Nobody sits after her stay. But the stay limits only sittings, so a later exemption can still
   complete the qualification.
 - If her attempt limits rule out every way with repeats, the report says that too few attempts are
-  left. That check stops after a fixed amount of work, and the report then says that there are too
-  many ways to check, and shows none.
+  left. The check of repeats stops after a fixed amount of work, and the report then says that there
+  are too many ways to check, and shows none.
 - A nurse who has a route is shown no way with repeats, though a last chance may warn of needing one.
 - Apart from rule 8, if several things are in her way, the first that the search meets is named.
 - A past sitting with no entry counts as one that she didn't enter, even if its result is awaited. A
