@@ -3,9 +3,13 @@
 ## Open questions about the spec
 SPEC.md is a brief, so these were decided here. The owner may want them otherwise.
 
-- **Should a qualified nurse be told that she has no attempts left at an exam that she lacks?** By
-  rule 8's definition she lacks a required exam once its pass expires. But her award stands (rule 1)
-  and she has no "No route" line, so it shows only in that exam's row, as "2 of 2".
+- **Which fault is named, if a history with awaited results has several?** The ticket gives a message
+  for each, but no order. More than four awaited results come first, and then an awaited sitting with
+  a second line. Next is the earlier of a sitting that's always void and an entry that rests on an
+  awaited result. If no outcome allows all her entries, the one named is where the outcome that gets
+  furthest stops. Where outcomes give different reasons for one entry, it's the first outcome's.
+- **Is she shown as "exempt" or "valid", if an exemption in one outcome and a pass in another end on
+  the same day?** As exempt, since the exemption is hers whatever the result.
 
 ## Rules that must always hold
 1. A nurse is qualified only if all her required passes were valid on the same day. She is qualified
@@ -37,6 +41,15 @@ SPEC.md is a brief, so these were decided here. The owner may want them otherwis
    of the "No route" line, unless the check of repeats reaches its limit. If she passes every sitting
    of it, each result is accepted and she is qualified. No single sitting could be left out.
 
+While a result is awaited, rules 1 to 9 hold within each of her outcomes, and so do these:
+
+10. No result takes back what the top of her page says. Whichever comes, she has at least that stay
+    and those passes, and may take each sitting that's offered there.
+11. She's never said to be qualified, or to have no route, outside an "If", unless that's so in every
+    outcome. Nor can a caller of the library mistake one outcome for fact.
+12. Once the results are entered and void lines removed, that day's report gives the stay, award,
+    sittings and last chances that were shown for that outcome.
+
 ## Other rules that a user would notice
 - Each last chance is worked out alone, so she may not be able to meet them all together.
 - A near miss earns nothing while she holds that exam's pass, even on a renewal that she needs. Need
@@ -52,8 +65,17 @@ SPEC.md is a brief, so these were decided here. The owner may want them otherwis
   are too many ways to check, and shows none.
 - A nurse who has a route is shown no way with repeats, though a last chance may warn of needing one.
 - Apart from rule 8, if several things are in her way, the first that the search meets is named.
-- A past sitting with no entry counts as one that she didn't enter, even if its result is awaited. A
-  sitting today is open until it has an entry.
+- A qualified nurse's used attempts show only in the table, even at an exam whose pass has expired.
+- A past sitting with no entry counts as one that she didn't enter. A sitting today is open until it
+  has an entry, which may be `awaited`.
+- An awaited result may be passed, narrowly failed (only where that would earn the extension) or
+  failed, with effect from its sitting's day. It's void where the earlier choices wouldn't allow the
+  sitting, and then counts for nothing and uses no attempt.
+- A history is refused if an awaited sitting is void in every outcome or has another result or absence,
+  if some outcome doesn't allow another entry, or if more than four counted results are awaited. An
+  exemption on the day of an awaited sitting isn't another result of it.
+- Outcomes give the same reason under "May sit next" if its words are the same. So "nothing within the
+  stay" is one reason, even if their stays differ.
 - Different exams may be sat on the same day. That day's exemptions count first, then its passes,
   and then its failures. So a near miss today extends a pass that she has yet to gain today, and her
   routes allow for that.
