@@ -14,7 +14,7 @@ ProgrammeFile is Json
 data CandidateRow { candidate: Text, stay_ends: Date }
 CandidateRow is csv.Csv
 
-type ResultWord = passed | failed | absent | excused | exempt
+type ResultWord = passed | failed | absent | excused | exempt | awaited
 
 // The file has to have every column, or a misspelled heading would lose extensions and expiries.
 data ResultRow {
@@ -72,6 +72,7 @@ fn outcome(row: ResultRow, line: Int) -> Outcome {
     :absent => :absent
     :excused => :excused
     :exempt => :exempt(row.until)
+    :awaited => :awaited
   }
 }
 

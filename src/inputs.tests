@@ -37,6 +37,7 @@ test "each kind of result is read" {
     Ana,2026-01-03,N3,absent,,
     Ana,2026-01-04,N3,excused,,
     Ana,2026-01-05,N3,exempt,,2027-01-01
+    Ana,2026-01-06,N3,awaited,,
     """
   expect history(lines) == [
     entry("2026-01-01", "N3", :passed),
@@ -44,6 +45,7 @@ test "each kind of result is read" {
     entry("2026-01-03", "N3", :absent),
     entry("2026-01-04", "N3", :excused),
     entry("2026-01-05", "N3", :exempt(day("2027-01-01"))),
+    entry("2026-01-06", "N3", :awaited),
   ]
 }
 
@@ -52,11 +54,11 @@ test "a result that can't be understood is refused" {
     message: "line 2: no candidate is named Bea",
   }
 
-  expect history("Ana,2026-01-01,N3,passed,3,") fails Invalid {
+  expect history("Ana,2026-01-01,N3,{each("passed", "awaited")},3,") fails Invalid {
     message: "line 2: missed_by is only for a failure",
   }
 
-  expect history("Ana,2026-01-01,N3,passed,,2027-01-01") fails Invalid {
+  expect history("Ana,2026-01-01,N3,{each("passed", "awaited")},,2027-01-01") fails Invalid {
     message: "line 2: until is only for an exemption",
   }
 

@@ -96,6 +96,7 @@ spec fn is_award_day(rules: Programme, entries: [Entry], awarded: Date?) -> Bool
 spec fn is_allowed(rules: Programme, first_stay: Date, earlier: [Entry], entry: Entry) -> Bool {
   exam = rules.exams.get(entry.exam) else return false
   date = entry.date
+  if entry.outcome is :awaited { return false }
   if entry.outcome is :exempt(until) { return date <= (until else date) }
 
   is_unrecorded = exam.sittings.has(date) and every other in earlier {

@@ -12,6 +12,8 @@ pub type Outcome =
   | absent
   | excused
   | exempt(until: Date?)  // This counts as a pass. It's dated when it was granted, on any day.
+  // She sat, and the result isn't out. A Standing refuses this, since it holds only facts.
+  | awaited
 
 pub data Entry { date: Date, exam: Text, outcome: Outcome }
 
@@ -55,6 +57,7 @@ pub type Refusal =
   | waiting(failed_on: Date)
   | missing_prerequisite(Text)
   | ends_before_granted
+  | result_awaited
 
 pub Refusal is Shown {
   fn text(self) -> Text {
@@ -68,6 +71,7 @@ pub Refusal is Shown {
       :waiting(failed_on) => "the wait after the failure on {failed_on} isn't over"
       :missing_prerequisite(name) => "it needs a valid pass in {name} from an earlier day"
       :ends_before_granted => "the exemption ends before it was granted"
+      :result_awaited => "its result is still awaited"
     }
   }
 }
@@ -93,6 +97,12 @@ pub fn Standing.new(
 
   // A history is accepted exactly when the rules allow each of its entries.
   claim succeeds == are_allowed(programme, stay_ends, in_order(history, today))
+
+  // A result that's awaited is never taken for a pass, a failure or a sitting that she didn't
+  // enter.
+  claim if succeeds {
+    every entry in history { entry.date > today or entry.outcome is not :awaited }
+  }
 
   // Her attempts are her passes, failures and unexcused absences, and nothing else.
   claim if succeeds {
@@ -181,7 +191,7 @@ fn in_order(history: [Entry], today: Date) -> List<Entry> {
       earlier.date < entry.date or match entry.outcome {
         :exempt(_) => earlier.outcome is :exempt(_)
         :passed => earlier.outcome is :exempt(_) | :passed
-        :failed(_) | :absent | :excused => true
+        :failed(_) | :absent | :excused | :awaited => true
       }
     }
   }
@@ -195,7 +205,7 @@ fn order(entry: Entry) -> (Date, Int, Text) {
   rank = match entry.outcome {
     :exempt(_) => 0
     :passed => 1
-    :failed(_) | :absent | :excused => 2
+    :failed(_) | :absent | :excused | :awaited => 2
   }
 
   (entry.date, rank, entry.exam)
@@ -290,6 +300,7 @@ fn Standing.entry_refusal(self, exam: Exam, entry: Entry) -> Refusal? {
     } else {
       none
     }
+    :awaited => :result_awaited
   }
 }
 
@@ -464,6 +475,7 @@ fn Progress.after(self, exam: Exam, entry: Entry) -> Progress {
     :excused => Progress { ..self, last_sitting: date }
     :exempt(until) =>
       @with_pass(Pass { since: date, until: until else periods.for_good, is_exemption: true })
+    :awaited => panic("an awaited result is refused before it's recorded")
   }
 }
 
@@ -482,7 +494,7 @@ spec fn term_end(exam: Exam, entry: Entry) -> Date? {
   match entry.outcome {
     :passed => exam.pass_valid_until(entry.date)
     :exempt(until) => until else periods.for_good
-    :failed(_) | :absent | :excused => none
+    :failed(_) | :absent | :excused | :awaited => none
   }
 }
 
@@ -515,6 +527,7 @@ spec fn Standing.accepts(self, entry: Entry) -> Bool {
     :passed | :failed(_) | :absent => @may_sit(exam, entry.date)
     :excused => exam.sittings.has(entry.date) and @progress(entry.exam).last_sitting != entry.date
     :exempt(until) => entry.date <= (until else entry.date)
+    :awaited => false
   }
 }
 

@@ -162,6 +162,12 @@ test "entries after today are left out" {
   expect after([language_pass], "2025-07-01").progress("language").attempts == 1
 }
 
+test "a standing holds only facts, so it refuses an awaited result once that counts" {
+  history = [entry("2025-07-01", "language", :awaited)]
+  expect after(history, "2025-06-30").progress("language") == Progress {}
+  expect after(history, "2025-07-01") fails RefusedEntry { reason: :result_awaited, .. }
+}
+
 const stay_and_language = NearMiss {
   within_points: 10,
   months: 6,
