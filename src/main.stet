@@ -4,7 +4,7 @@ import io
 import system
 import time { Date }
 import ./inputs { Candidate, Invalid }
-import ./passes/standing { Standing }
+import ./passes/position { Position }
 import ./report
 
 // Shows what each candidate may sit next, and which sittings are her last chances.
@@ -49,7 +49,7 @@ fn run(options: Options) -> u8 {
   today = options.on else date_in_japan()
   var exit_code: u8 = 0, separator = ""
   for candidate in chosen_candidates(options) {
-    found = Standing(rules, candidate.stay_ends, candidate.history, today) catch refused {
+    found = Position(rules, candidate.stay_ends, candidate.history, today) catch refused {
       exit_code = complain(1, "{candidate.name}: {refused}")
       continue
     }

@@ -1,29 +1,32 @@
-// Puts standings and outlooks into words.
+// Puts positions and outlooks into words.
 import printf
 import time { Date }
 import unicode
-import ./passes/outlook { LastChance, Loss, Prospect }
+import ./passes/outcomes { Choice, PossibleOutcome }
+import ./passes/outlook { LastChance, Loss, Outlook, Prospect }
 import ./passes/periods
-import ./passes/programme { Exam }
+import ./passes/position { Next, Position, SurePass }
 import ./passes/routes { Obstacle }
 import ./passes/standing { Standing }
 import ./inputs { Candidate }
 
 // Returns one candidate's page.
-pub fn page(candidate: Candidate, standing: Standing) -> Text {
-  ahead = outlook.of(standing)
-  var lines: List<Text> = ["{candidate.name}, on {standing.today}", stay_text(candidate, standing)]
-  left_out = candidate.history.count(entry => entry.date > standing.today)
+pub fn page(candidate: Candidate, position: Position) -> Text {
+  today = position.today
+  var lines: List<Text> = [
+    "{candidate.name}, on {today}",
+    stay_text(candidate, position.stay_ends, today),
+  ]
+  left_out = candidate.history.count(entry => entry.date > today)
   if left_out > 0 {
     lines.push("Not counted yet: {left_out.with_noun("later result", "later results")}.")
   }
 
-  lines.extend(indented(exam_rows(standing, ahead.prospect)))
-  lines.extend(prospect_lines(standing, ahead.prospect))
-  if not ahead.last_chances.is_empty() {
-    lines.push(chances_heading(ahead.prospect))
-    lines.extend(indented(ahead.last_chances.map(chance => chance_row(standing, chance))))
-  }
+  lines.extend(indented(exam_rows(position)))
+  lines.extend(match position.ahead {
+    :known(standing, outlook) => outlook_lines(standing, outlook, "was")
+    :awaiting(possible) => awaiting_lines(candidate, position.stay_ends, possible)
+  })
 
   lines.map(line => printf.replace_control_chars(line) + "\n").join("")
 }
@@ -32,70 +35,103 @@ fn indented(rows: [List<Text>]) -> List<Text> {
   unicode.format_table(rows, []).lines().map(line => "  {line}")
 }
 
-fn ends_text(standing: Standing, last_day: Date) -> Text {
-  if last_day < standing.today { "ended on {last_day}" } else { "ends on {last_day}" }
+fn ends_text(last_day: Date, today: Date) -> Text {
+  if last_day < today { "ended on {last_day}" } else { "ends on {last_day}" }
 }
 
-fn stay_text(candidate: Candidate, standing: Standing) -> Text {
-  stay = "The stay {ends_text(standing, standing.stay_ends)}"
-  if standing.stay_ends == candidate.stay_ends { return "{stay}." }
+fn stay_text(candidate: Candidate, stay_ends: Date, today: Date) -> Text {
+  stay = "The stay {ends_text(stay_ends, today)}"
+  if stay_ends == candidate.stay_ends { return "{stay}." }
   "{stay}, extended from {candidate.stay_ends}."
 }
 
-fn exam_rows(standing: Standing, prospect: Prospect) -> List<List<Text>> {
+fn exam_rows(position: Position) -> List<List<Text>> {
   var rows: List<List<Text>> = [["Exam", "Pass", "Attempts", "May sit next"]]
-  for name, exam in standing.programme.exams {
-    used = standing.progress(name).attempts
-    attempts = if exam.attempt_limit is some(limit) { "{used} of {limit}" } else { "{used}" }
-    rows.push([name, pass_text(standing, name), attempts, next_text(standing, prospect, exam)])
+  for row in position.exams {
+    pass = pass_text(row.pass, position.today)
+      + if row.is_awaited { ", result awaited" } else { "" }
+    used = row.attempts
+    attempts = if row.exam.attempt_limit is some(limit) { "{used} of {limit}" } else { "{used}" }
+    rows.push([row.exam.name, pass, attempts, next_text(row.next)])
   }
 
   rows
 }
 
-fn pass_text(standing: Standing, exam: Str) -> Text {
-  pass = standing.progress(exam).pass else return "none"
-  if pass.until < standing.today { return "expired after {pass.until}" }
+fn pass_text(held: SurePass?, today: Date) -> Text {
+  pass = held else return "none"
+  if pass.until < today { return "expired after {pass.until}" }
   kind = if pass.is_exemption { "exempt" } else { "valid" }
   if pass.until == periods.for_good { "{kind} for good" } else { "{kind} through {pass.until}" }
 }
 
-// A retake is called voluntary only if it's known that she can do without it.
-fn retake_text(standing: Standing, prospect: Prospect, exam: Str) -> Str {
-  may_be_needed = match prospect {
-    :qualified(_) => false
-    :on_course(stages) => stages.any(stage => stage.exam == exam)
-    :off_course(_) => not standing.has_valid_pass(exam, periods.for_good)
-  }
-
-  if may_be_needed { "renewal" } else { "voluntary" }
-}
-
-fn next_text(standing: Standing, prospect: Prospect, exam: Exam) -> Text {
-  if standing.open_sittings(exam).first() is some(date) {
-    if not standing.has_valid_pass(exam.name, date) { return "{date}" }
-    return "{date} ({retake_text(standing, prospect, exam.name)})"
-  }
-
-  upcoming = exam.sittings.filter(date => date >= standing.today)
-  reasons = upcoming.filter_map(date => standing.refusal(exam, date))
-
-  // A reason that passes by itself would suggest that a later sitting is open.
-  reason =
-    reasons.first_where(each => each is not :waiting(_) | :already_recorded) else reasons.last()
-  match reason {
-    some(:no_attempts_left) => "no attempts left"
-    some(:stay_ended(_)) => "nothing within the stay"
-    some(:waiting(failed_on)) => "waiting after {failed_on}"
-    some(:missing_prerequisite(name)) => "needs {name}"
-    else => "no sitting listed"
+fn next_text(next: Next) -> Text {
+  match next {
+    :sitting(date, none) => "{date}"
+    :sitting(date, some(retake)) => "{date} ({retake.name})"
+    :closed(:no_attempts_left) => "no attempts left"
+    :closed(:nothing_within_stay) => "nothing within the stay"
+    :closed(:waiting(failed_on)) => "waiting after {failed_on}"
+    :closed(:needs(name)) => "needs {name}"
+    :closed(:no_sitting_listed) => "no sitting listed"
+    :depends_on_result => "depends on a result"
   }
 }
 
-fn prospect_lines(standing: Standing, prospect: Prospect) -> List<Text> {
+// Puts each outcome's lines under a heading, unless no result would make a difference to them.
+fn awaiting_lines(
+  candidate: Candidate,
+  sure_stay: Date,
+  possible: [PossibleOutcome],
+) -> List<Text> {
+  blocks = possible.map(outcome => outcome_lines(candidate, sure_stay, outcome))
+  if blocks.all(block => block == blocks[0]) {
+    return outlook_lines(possible[0].standing_if_so, possible[0].outlook_if_so, "was")
+  }
+
+  var lines = List<Text>()
+  for at, outcome in possible {
+    lines.push(outcome_heading(outcome))
+    lines.extend(blocks[at].map(line => "  {line}"))
+  }
+
+  lines
+}
+
+fn outcome_heading(outcome: PossibleOutcome) -> Text {
+  clauses = outcome.choices.map(each => "{each.exam} on {each.date} is {choice_text(each.choice)}")
+  "If {clauses.join(" and ")}:"
+}
+
+table choice_text(choice: Choice) -> Str {
+  :passed          => "passed"
+  :narrowly_failed => "narrowly failed"
+  :failed          => "failed"
+  :void            => "void"
+}
+
+fn outcome_lines(candidate: Candidate, sure_stay: Date, outcome: PossibleOutcome) -> List<Text> {
+  standing = outcome.standing_if_so
+  lines = outlook_lines(standing, outcome.outlook_if_so, "would be")
+  if standing.stay_ends == sure_stay { return lines }
+  [stay_text(candidate, standing.stay_ends, standing.today)] + lines
+}
+
+// `award_verb` says whether the qualification "was" or "would be" awarded.
+fn outlook_lines(standing: Standing, ahead: Outlook, award_verb: Str) -> List<Text> {
+  var lines = prospect_lines(standing, ahead.prospect, award_verb)
+  if not ahead.last_chances.is_empty() {
+    lines.push(chances_heading(ahead.prospect))
+    lines.extend(indented(ahead.last_chances.map(chance => chance_row(standing, chance))))
+  }
+
+  lines
+}
+
+fn prospect_lines(standing: Standing, prospect: Prospect, award_verb: Str) -> List<Text> {
   title = standing.programme.qualification
   match prospect {
-    :qualified(date) => ["{title} was awarded on {date}."]
+    :qualified(date) => ["{title} {award_verb} awarded on {date}."]
     :off_course(:needs_repeats(way)) => {
       var lines: List<Text> = ["{title} takes two or more further passes in one exam. One way:"]
       lines.extend(indented(way.map(sitting => ["{sitting.date}", sitting.exam])))
@@ -142,7 +178,7 @@ fn obstacle_text(standing: Standing, obstacle: Obstacle) -> Text {
   (exam, problem) = match obstacle {
     :no_attempts_left(name) => (name, "no attempts at {name} are left")
     :stay_ends(name) =>
-      (name, "the stay {ends_text(standing, standing.stay_ends)}, too soon for {name}")
+      (name, "the stay {ends_text(standing.stay_ends, standing.today)}, too soon for {name}")
     :no_sitting_listed(name) => (name, "no sitting of {name} is listed that would do")
     :needs_repeats(_) => return "it would take two or more further passes in one exam"
     :too_few_attempts => return "too few attempts are left to renew a pass that would expire"

@@ -1,14 +1,17 @@
 import random { Rng }
-import ./passes/programme { Programme }
-import ./passes/samples { candidate, day, days, entry, language, nursing }
+import ./passes/programme { Exam, Programme }
+import ./passes/samples { day, days, entry, language, nursing }
 import ./passes/standing { Entry }
 import ./passes/worlds
 
 fn page_for(exams: [Exam], stay_ends: Str, history: [Entry] = [], name: Str = "Ana") -> Text {
-  page(
-    Candidate { name, stay_ends: day(stay_ends), history: copy history },
-    candidate(exams, stay_ends, history),
-  )
+  rules = Frozen.of(Programme("Nurse", exams.map(exam => exam.name), exams))
+  nurse = Candidate { name, stay_ends: day(stay_ends), history: copy history }
+  page_on(day("2027-01-08"), nurse, rules)
+}
+
+fn page_on(today: Date, nurse: Candidate, rules: Frozen<Programme>) -> Text {
+  page(nurse, Position(rules, nurse.stay_ends, nurse.history, today))
 }
 
 const language_pass = entry("2025-07-06", "language", :passed)
@@ -64,7 +67,7 @@ test "a retake is called voluntary exactly when she can do without it" (seed: u6
   history = worlds.draw_history(edit rng, rules, stay_ends, today)
   nurse = Candidate { name: "Ana", stay_ends, history }
   standing = Standing(rules, stay_ends, history, today)
-  lines = page(nurse, standing).lines()
+  lines = page_on(today, nurse, rules).lines()
   for name, exam in rules.exams {
     row = lines.first_where(line => line.starts_with("  {name} ")) else panic("each exam has a row")
     is_retake =
@@ -120,7 +123,7 @@ test "a nurse who can qualify by repeats is shown a way that works, with nothing
   var rng = random.new(seed)
   (nurse, standing) = draw_repeater(edit rng, is_chain: seed % 4 != 0)
   rules = standing.programme
-  text = page(nurse, standing)
+  text = page_on(standing.today, nurse, rules)
   expect not text.contains("No route")
 
   way = way_on(text)
