@@ -43,6 +43,29 @@ internal fn of(
   history: [Entry],
   today: Date,
 ) -> List<PossibleOutcome> fails RefusedHistory {
+  // Each outcome is just what she gets once its results are entered and its void lines removed.
+  claim if succeeds {
+    every each in result {
+      identical(
+        each.standing_if_so,
+        Standing(programme, stay_ends, entered(history, each.choices), today),
+      ) and identical(each.outlook_if_so, outlook.of(each.standing_if_so))
+    }
+  }
+
+  // It has one choice for each awaited result that counts.
+  claim if succeeds {
+    every each in result {
+      each.choices.size == history.count(entry => entry.outcome is :awaited and entry.date <= today)
+    }
+  }
+
+  claim if succeeds { not result.is_empty() }
+  claim if succeeds
+      and history.count(entry => entry.outcome is :awaited and entry.date <= today) == 0 {
+    result.size == 1
+  }
+
   awaited = history
     .filter(entry => entry.outcome is :awaited and entry.date <= today)
     .sorted_by(
@@ -51,10 +74,21 @@ internal fn of(
   if awaited.size > max_awaited { fail RefusedHistory.too_many_awaited(awaited.size) }
 
   var tree = Tree { programme, stay_ends, history }
-  for sitting in awaited { tree.branch_at(sitting) }
+  for at, sitting in awaited {
+    invariant not tree.branches.is_empty() and (at > 0 or tree.branches.size == 1)
+    invariant every branch in tree.branches { branch.size == at }
+
+    tree.branch_at(sitting)
+  }
 
   var allowed = List<(List<Supposition>, Standing)>(), refusals = List<RefusedEntry>()
-  for choices in tree.branches {
+  for at, choices in tree.branches {
+    invariant allowed.size + refusals.size == at
+    invariant every each in allowed { each.0.size == awaited.size }
+    invariant every each in allowed {
+      identical(each.1, Standing(programme, stay_ends, entered(history, each.0), today))
+    }
+
     found = Standing(programme, stay_ends, entered(history, choices), today) catch refused {
       refusals.push(refused)
       continue
@@ -98,8 +132,17 @@ type Tree {
 
 // Gives each branch its choices for one more sitting. The sittings have to come in order of date.
 fn Tree.branch_at(edit self, sitting: Entry) {
+  claim if succeeds { @branches.size >= (old @branches).size }
+  claim if succeeds {
+    every branch in @branches {
+      any earlier in old @branches { branch.size == earlier.size + 1 }
+    }
+  }
+
   var longer = List<List<Supposition>>(), first_refusal: RefusedEntry? = none, is_allowed = false
-  for earlier in @branches {
+  for at, earlier in @branches {
+    invariant longer.size >= at
+
     choices = @choices_after(earlier, sitting) catch refused {
       // If another entry was refused, that happens again when the whole branch is judged.
       if refused.entry.date == sitting.date and refused.entry.exam == sitting.exam {

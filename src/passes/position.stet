@@ -3,7 +3,7 @@ import time { Date }
 import ./outcomes { PossibleOutcome }
 import ./outlook { Outlook, Prospect }
 import ./periods
-import ./programme { Exam, Programme }
+import ./programme { Exam, Programme, is_rising }
 import ./standing { Entry, Standing }
 
 // All but `ahead` holds in every outcome.
@@ -50,6 +50,20 @@ pub fn Position.new(
   history: [Entry],
   today: Date,
 ) -> Position {
+  // No outcome takes back her stay, a pass or a sitting that she's offered.
+  claim if succeeds {
+    every standing in result.ahead.standings() {
+      result.stay_ends <= standing.stay_ends
+        and every row in result.exams { row.is_kept_in(standing) }
+    }
+  }
+
+  // She's given a standing as fact exactly when none of her counted results is awaited.
+  claim if succeeds {
+    (result.ahead is :known(_, _))
+      == every entry in history { entry.date > today or entry.outcome is not :awaited }
+  }
+
   possible = outcomes.of(programme, stay_ends, history, today)
   Position {
     today,
@@ -68,10 +82,15 @@ fn ahead_of(take possible: List<PossibleOutcome>) -> Ahead {
 }
 
 fn shortest_stay(possible: [PossibleOutcome]) -> Date {
+  claim every each in possible { result <= each.standing_if_so.stay_ends }
+  claim any each in possible { result == each.standing_if_so.stay_ends }
+
   possible.map(each => each.standing_if_so.stay_ends).min() else panic("there's always an outcome")
 }
 
 fn exam_position(possible: [PossibleOutcome], exam: Exam) -> ExamPosition {
+  claim every each in possible { result.is_kept_in(each.standing_if_so) }
+
   ExamPosition {
     exam,
     pass: soonest_pass(possible, exam.name),
@@ -83,6 +102,15 @@ fn exam_position(possible: [PossibleOutcome], exam: Exam) -> ExamPosition {
 
 // An exemption wins a tie, since she has it whatever the result.
 fn soonest_pass(possible: [PossibleOutcome], exam: Str) -> SurePass? {
+  claim (result is none)
+    == (possible.is_empty()
+      or any each in possible { each.standing_if_so.progress(exam).pass is none })
+  claim if result is some(sure) {
+    (every each in possible {
+      each.standing_if_so.progress(exam).pass is some(pass) and pass.until >= sure.until
+    }) and any each in possible { each.standing_if_so.progress(exam).pass?.until == sure.until }
+  }
+
   passes = possible.filter_map(each => each.standing_if_so.progress(exam).pass)
   if passes.size < possible.size { return none }
   soonest = try passes.min_by(pass => (pass.until, not pass.is_exemption))
@@ -90,11 +118,27 @@ fn soonest_pass(possible: [PossibleOutcome], exam: Str) -> SurePass? {
 }
 
 fn most_attempts(possible: [PossibleOutcome], exam: Str) -> Int {
+  claim every each in possible { result >= each.standing_if_so.progress(exam).attempts }
+  claim any each in possible { result == each.standing_if_so.progress(exam).attempts }
+
   attempts = possible.map(each => each.standing_if_so.progress(exam).attempts)
   attempts.max() else panic("there's always an outcome")
 }
 
 fn next_sitting(possible: [PossibleOutcome], exam: Exam) -> Next {
+  claim if result is :sitting(date, _) {
+    every each in possible { is_open(each.standing_if_so, exam, date) }
+  }
+
+  // No sitting that every outcome allows is passed over.
+  claim if is_rising(exam.sittings) {
+    every date in exam.sittings {
+      if (every each in possible { is_open(each.standing_if_so, exam, date) }) {
+        result is :sitting(next, _) and next <= date
+      }
+    }
+  }
+
   first = possible[0].standing_if_so
   open = first.open_sittings(exam)
   if open.first_where(date => is_always_open(possible, exam, date)) is some(date) {
@@ -143,4 +187,28 @@ fn closing_reason(standing: Standing, exam: Exam) -> Reason? {
     some(:missing_prerequisite(name)) => :needs(name)
     else => :no_sitting_listed
   }
+}
+
+spec fn Ahead.standings(self) -> [Standing] {
+  match self {
+    :known(standing, _) => [standing]
+    :awaiting(possible) => possible.map(each => each.standing_if_so)
+  }
+}
+
+spec fn is_open(standing: Standing, exam: Exam, date: Date) -> Bool {
+  date >= standing.today and standing.may_sit(exam, date)
+}
+
+// With this standing she has at least the pass, has used no more attempts, and may take the
+// sitting.
+spec fn ExamPosition.is_kept_in(self, standing: Standing) -> Bool {
+  progress = standing.progress(@exam.name)
+  (if @pass is some(sure) {
+    progress.pass is some(pass) and pass.until >= sure.until
+  } else {
+    true
+  })
+    and progress.attempts <= @attempts
+    and (if @next is :sitting(date, _) { is_open(standing, @exam, date) } else { true })
 }
