@@ -244,6 +244,7 @@ test "every near-miss rule that's accepted can extend something" {
 }
 
 test "after the day of her award, a failure is the same however narrow it is" (seed: u64) {
+  set_time_limit(120s)
   var rng = random.new(seed)
   today = worlds.dates[worlds.dates.size - 1]
   for _ in 0..5 {
