@@ -3,13 +3,11 @@
 ## Open questions about the spec
 SPEC.md is a brief, so these were decided here. The owner may want them otherwise.
 
-- **Which fault is named, if a history with awaited results has several?** The ticket gives a message
-  for each, but no order. More than four awaited results come first, and then an awaited sitting with
-  a second line. Next is the earlier of a sitting that's always void and an entry that rests on an
-  awaited result. If no outcome allows all her entries, the one named is where the outcome that gets
-  furthest stops. Where outcomes give different reasons for one entry, it's the first outcome's.
-- **Is she shown as "exempt" or "valid", if an exemption in one outcome and a pass in another end on
-  the same day?** As exempt, since the exemption is hers whatever the result.
+- **Should the summary say just `no route, result awaited` of a nurse who has no route in only some
+  outcomes?** The summary's ticket would have it so, but rule 11 forbids that, and the ticket doesn't
+  name the rule. So she has the place in the list that the ticket gives her, and her line has an "if":
+  `no route if Nursing on 2028-02-13 is failed, result awaited`. Of several such outcomes, it names
+  the last on her page, since failures come last.
 
 ## Rules that must always hold
 1. A nurse is qualified only if all her required passes were valid on the same day. She is qualified
@@ -50,6 +48,11 @@ While a result is awaited, rules 1 to 9 hold within each of her outcomes, and so
 12. Once the results are entered and void lines removed, that day's report gives the stay, award,
     sittings and last chances that were shown for that outcome.
 
+With `--summary`:
+
+13. Every nurse who would get a page gets exactly one line.
+14. No last chance on a nurse's page is earlier than the one on her line.
+
 ## Other rules that a user would notice
 - Each last chance is worked out alone, so she may not be able to meet them all together.
 - A near miss earns nothing while she holds that exam's pass, even on a renewal that she needs. Need
@@ -74,8 +77,17 @@ While a result is awaited, rules 1 to 9 hold within each of her outcomes, and so
 - A history is refused if an awaited sitting is void in every outcome or has another result or absence,
   if some outcome doesn't allow another entry, or if more than four counted results are awaited. An
   exemption on the day of an awaited sitting isn't another result of it.
+- If a history with awaited results has several faults, more than four awaited results come first, and
+  then an awaited sitting with a second line. Next is the earlier of a sitting that's always void and
+  an entry that rests on an awaited result. If no outcome allows all her entries, the one named is
+  where the outcome that gets furthest stops. Where outcomes give different reasons for one entry,
+  it's the first outcome's.
+- If an exemption in one outcome and a pass in another end on the same day, she's shown as exempt,
+  since the exemption is hers whatever the result.
 - Outcomes give the same reason under "May sit next" if its words are the same. So "nothing within the
   stay" is one reason, even if their stays differ.
+- A summary's `no route` or `needs repeats` has no date, and her deadlines don't move her in the list.
+  The reason, the way and the deadlines (rules 7 to 9) are on her page.
 - Different exams may be sat on the same day. That day's exemptions count first, then its passes,
   and then its failures. So a near miss today extends a pass that she has yet to gain today, and her
   routes allow for that.
