@@ -1,0 +1,50 @@
+// How soon a candidate needs her coordinator.
+import time { Date }
+import ./outlook { Outlook }
+import ./periods
+import ./position { Ahead }
+import ./programme { Programme }
+
+pub type Urgency = no_route | needs_repeats | last_chance(date: Date, exam: Text) | qualified
+
+// The most urgent has the lowest rank. Last chances on one day tie, whatever their exams.
+pub fn Urgency.rank(self) -> (Int, Date) {
+  match self {
+    :no_route => (1, periods.for_good)
+    :needs_repeats => (2, periods.for_good)
+    :last_chance(date, _) => (3, date)
+    :qualified => (4, periods.for_good)
+  }
+}
+
+// While a result is awaited, this is the urgency of her worst outcome.
+pub fn of(programme: Programme, ahead: Ahead) -> Urgency {
+  match ahead {
+    :known(_, outlook) => of_outlook(programme, outlook)
+    :awaiting(possible) =>
+      most_urgent(programme, possible.map(each => of_outlook(programme, each.outlook_if_so)))
+  }
+}
+
+fn of_outlook(programme: Programme, outlook: Outlook) -> Urgency {
+  match outlook.prospect {
+    :qualified(_) => :qualified
+    :off_course(:needs_repeats(_)) => :needs_repeats
+    :off_course(_) => :no_route
+    :on_course(_) => most_urgent(
+      programme,
+      outlook.last_chances.map(chance => Urgency.last_chance(chance.date, chance.exam)),
+    )
+  }
+}
+
+// Of last chances on the same day, this takes the exam that's first in the programme.
+fn most_urgent(programme: Programme, urgencies: [Urgency]) -> Urgency {
+  urgencies.min_by(each => (each.rank(), each.exam_position(programme)))
+    else panic("there's always an outcome, and a route always has a last chance")
+}
+
+fn Urgency.exam_position(self, programme: Programme) -> Int {
+  :last_chance(_, exam) = self else return 0
+  programme.exams.position(exam) else panic("a last chance is at one of the programme's exams")
+}

@@ -1,0 +1,59 @@
+import ./position { Position }
+import ./programme { Exam }
+import ./samples { day, days, entry, language, nursing }
+import ./standing { Entry }
+
+// Returns her urgency on 2027-01-08, in a programme that requires all of these exams.
+fn urgency_of(exams: [Exam], stay_ends: Str, history: [Entry] = []) -> Urgency {
+  rules = Frozen.of(Programme("Nurse", exams.map(exam => exam.name), exams))
+  of(rules, Position(rules, day(stay_ends), history, day("2027-01-08")).ahead)
+}
+
+const language_pass = entry("2025-07-06", "language", :passed)
+
+test "with a route, her earliest last chance counts" {
+  expect urgency_of([language, nursing], "2028-06-14", [language_pass])
+    == :last_chance(day("2027-02-14"), "nursing")
+}
+
+test "a last chance to retake an exam ahead of need counts too" {
+  early = Exam { ..language, sittings: days("2025-07-06 2027-01-24") }
+  expect urgency_of([early, nursing], "2028-06-14", [language_pass])
+    == :last_chance(day("2027-01-24"), "language")
+}
+
+test "on one day, the exam that's first in the programme is named, wherever her page has it" {
+  // Her page lists the retake of language after the nursing exam that it keeps open.
+  same_day = Exam { ..language, sittings: days("2025-07-06 2027-02-14") }
+  expect urgency_of([same_day, nursing], "2028-06-14", [language_pass])
+    == :last_chance(day("2027-02-14"), "language")
+}
+
+test "a deadline isn't a last chance" {
+  expect urgency_of([language, nursing], "2027-12-31") == :no_route
+}
+
+test "she needs repeats only if she has the attempts for them" {
+  once = Exam { ..nursing, sittings: days("2028-02-13") }
+  practical = Exam { name: "practical", sittings: days("2029-03-01"), prerequisites: ["nursing"] }
+  for (attempt_limit, expected) in [(2, Urgency.needs_repeats), (1, :no_route)] {
+    exams = [Exam { ..language, valid_months: 12, attempt_limit }, once, practical]
+    expect urgency_of(exams, "2029-12-31") == expected
+  }
+}
+
+const recent = Exam { ..language, sittings: days("2025-07-06 2026-12-06 2027-07-04") }
+const recent_awaited = entry("2026-12-06", "language", :awaited)
+
+test "she's qualified only if she is in every outcome" {
+  expect urgency_of([recent], "2027-12-31", [language_pass, recent_awaited]) == :qualified
+  expect urgency_of([recent], "2027-12-31", [recent_awaited])
+    == :last_chance(day("2027-07-04"), "language")
+}
+
+test "if outcomes tie, the exam that's first in the programme is named" {
+  // If she has passed, only nursing is left. If she has failed, both are, on the same day.
+  same_day = Exam { name: "nursing", sittings: days("2027-07-04") }
+  expect urgency_of([recent, same_day], "2027-12-31", [recent_awaited])
+    == :last_chance(day("2027-07-04"), "language")
+}
