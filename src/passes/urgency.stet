@@ -1,16 +1,22 @@
 // How soon a candidate needs her coordinator.
 import time { Date }
+import ./outcomes { PossibleOutcome, Supposition }
 import ./outlook { Outlook }
 import ./periods
 import ./position { Ahead }
 import ./programme { Programme }
 
-pub type Urgency = no_route | needs_repeats | last_chance(date: Date, exam: Text) | qualified
+pub type Urgency =
+  | no_route
+  | no_route_if(List<Supposition>)  // She has none in this outcome, but can qualify in another.
+  | needs_repeats
+  | last_chance(date: Date, exam: Text)
+  | qualified
 
 // The most urgent has the lowest rank. Last chances on one day tie, whatever their exams.
 pub fn Urgency.rank(self) -> (Int, Date) {
   match self {
-    :no_route => (1, periods.for_good)
+    :no_route | :no_route_if(_) => (1, periods.for_good)
     :needs_repeats => (2, periods.for_good)
     :last_chance(date, _) => (3, date)
     :qualified => (4, periods.for_good)
@@ -21,9 +27,20 @@ pub fn Urgency.rank(self) -> (Int, Date) {
 pub fn of(programme: Programme, ahead: Ahead) -> Urgency {
   match ahead {
     :known(_, outlook) => of_outlook(programme, outlook)
-    :awaiting(possible) =>
-      most_urgent(programme, possible.map(each => of_outlook(programme, each.outlook_if_so)))
+    :awaiting(possible) => of_outcomes(programme, possible)
   }
+}
+
+fn of_outcomes(programme: Programme, possible: [PossibleOutcome]) -> Urgency {
+  urgencies = possible.map(each => of_outlook(programme, each.outlook_if_so))
+
+  // "No route" needs its "if" unless it's so in every outcome. The last has her failures.
+  if urgencies.find_last_where(each => each is :no_route) is some(at)
+      and urgencies.any(each => each is not :no_route) {
+    return :no_route_if(possible[at].choices)
+  }
+
+  most_urgent(programme, urgencies)
 }
 
 fn of_outlook(programme: Programme, outlook: Outlook) -> Urgency {

@@ -1,5 +1,5 @@
 import ./position { Position }
-import ./programme { Exam }
+import ./programme { Exam, NearMiss }
 import ./samples { day, days, entry, language, nursing }
 import ./standing { Entry }
 
@@ -56,4 +56,16 @@ test "if outcomes tie, the exam that's first in the programme is named" {
   same_day = Exam { name: "nursing", sittings: days("2027-07-04") }
   expect urgency_of([recent, same_day], "2027-12-31", [recent_awaited])
     == :last_chance(day("2027-07-04"), "language")
+}
+
+test "she has no route outright only if no result would give her one" {
+  history = [recent_awaited]
+  if_failed = Supposition { date: day("2026-12-06"), exam: "language", choice: :failed }
+  expect urgency_of([recent, nursing], "2027-01-31", history) == :no_route
+  expect urgency_of([recent, nursing], "2027-06-14", history) == :no_route_if([if_failed])
+
+  // A narrow failure leaves her no route either, since a month isn't enough.
+  near_miss = NearMiss { within_points: 5, months: 1, extends_stay: true }
+  expect urgency_of([Exam { ..recent, near_miss }, nursing], "2027-06-14", history)
+    == :no_route_if([if_failed])
 }
