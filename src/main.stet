@@ -6,6 +6,7 @@ import time { Date }
 import ./inputs { Candidate, Invalid }
 import ./passes/position { Position }
 import ./report
+import ./summary
 
 // Shows what each candidate may sit next, and which sittings are her last chances.
 data Options {
@@ -14,6 +15,7 @@ data Options {
   results: cli.File,     // CSV with the columns candidate, date, exam, result, missed_by and until
   on: Date?,             // report as of this day, and not today in Japan
   only: Text?,           // report on just this candidate
+  summary: Bool,         // print one line for each candidate, with the most urgent first
 }
 
 Options is cli.Cli {
@@ -47,17 +49,22 @@ fn complain(exit_code: u8, message: Str) -> u8 {
 fn run(options: Options) -> u8 {
   rules = Frozen.of(read_file(options.programme, text => inputs.read_programme(text)))
   today = options.on else date_in_japan()
-  var exit_code: u8 = 0, separator = ""
+  var exit_code: u8 = 0, separator = "", lines = List<summary.Line>()
   for candidate in chosen_candidates(options) {
     found = Position(rules, candidate.stay_ends, candidate.history, today) catch refused {
       exit_code = complain(1, "{candidate.name}: {refused}")
       continue
     }
 
-    Console.print(separator + report.page(candidate, found).trim_end())
-    separator = "\n"
+    if options.summary {
+      lines.push(summary.Line(candidate.name, rules, found.ahead))
+    } else {
+      Console.print(separator + report.page(candidate, found).trim_end())
+      separator = "\n"
+    }
   }
 
+  if options.summary { Console.print(summary.text(today, lines)) }
   exit_code
 }
 

@@ -2,7 +2,7 @@
 import printf
 import time { Date }
 import unicode
-import ./passes/outcomes { Choice, PossibleOutcome }
+import ./passes/outcomes { Choice, PossibleOutcome, Supposition }
 import ./passes/outlook { LastChance, Loss, Outlook, Prospect }
 import ./passes/periods
 import ./passes/position { Next, Position, SurePass }
@@ -31,7 +31,7 @@ pub fn page(candidate: Candidate, position: Position) -> Text {
   lines.map(line => printf.replace_control_chars(line) + "\n").join("")
 }
 
-fn indented(rows: [List<Text>]) -> List<Text> {
+pub fn indented(rows: [List<Text>]) -> List<Text> {
   unicode.format_table(rows, []).lines().map(line => "  {line}")
 }
 
@@ -91,16 +91,15 @@ fn awaiting_lines(
 
   var lines = List<Text>()
   for at, outcome in possible {
-    lines.push(outcome_heading(outcome))
+    lines.push("If {choices_text(outcome.choices)}:")
     lines.extend(blocks[at].map(line => "  {line}"))
   }
 
   lines
 }
 
-fn outcome_heading(outcome: PossibleOutcome) -> Text {
-  clauses = outcome.choices.map(each => "{each.exam} on {each.date} is {choice_text(each.choice)}")
-  "If {clauses.join(" and ")}:"
+pub fn choices_text(choices: [Supposition]) -> Text {
+  choices.map(each => "{each.exam} on {each.date} is {choice_text(each.choice)}").join(" and ")
 }
 
 table choice_text(choice: Choice) -> Str {

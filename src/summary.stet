@@ -1,0 +1,34 @@
+// Lists a cohort with one line for each candidate, and the most urgent first.
+import time { Date }
+import ./passes/position { Ahead }
+import ./passes/programme { Programme }
+import ./passes/urgency { Urgency }
+import ./report
+
+pub data Line { name: Text, urgency: Urgency, is_awaited: Bool }
+
+pub fn Line.new(name: Str, programme: Programme, ahead: Ahead) -> Line {
+  Line { name, urgency: urgency.of(programme, ahead), is_awaited: ahead is :awaiting(_) }
+}
+
+// Candidates who tie keep the order that they have in `lines`.
+pub fn text(today: Date, lines: [Line]) -> Text {
+  rows = most_urgent_first(lines).map(line => row(line))
+  (["Summary on {today}"] + report.indented(rows)).join("\n")
+}
+
+fn most_urgent_first(lines: [Line]) -> List<Line> { lines.sorted_by(line => line.urgency.rank()) }
+
+fn row(line: Line) -> List<Text> {
+  [line.name, urgency_text(line.urgency) + if line.is_awaited { ", result awaited" } else { "" }]
+}
+
+fn urgency_text(need: Urgency) -> Text {
+  match need {
+    :no_route => "no route"
+    :no_route_if(choices) => "no route if {report.choices_text(choices)}"
+    :needs_repeats => "needs repeats"
+    :last_chance(date, exam) => "last chance {date} {exam}"
+    :qualified => "qualified"
+  }
+}
