@@ -17,7 +17,25 @@ pub fn text(today: Date, lines: [Line]) -> Text {
   (["Summary on {today}"] + report.indented(rows)).join("\n")
 }
 
-fn most_urgent_first(lines: [Line]) -> List<Line> { lines.sorted_by(line => line.urgency.rank()) }
+fn most_urgent_first(lines: [Line]) -> List<Line> {
+  // Nobody's line is lost or repeated.
+  claim is_permutation(result, lines)
+  claim every at in 0..result.size {
+    every earlier in 0..at { may_precede(result[earlier].urgency, result[at].urgency) }
+  }
+
+  lines.sorted_by(line => line.urgency.rank())
+}
+
+spec fn may_precede(first: Urgency, second: Urgency) -> Bool {
+  match first {
+    :no_route | :no_route_if(_) => true
+    :needs_repeats => second is :needs_repeats | :last_chance(_, _) | :qualified
+    :last_chance(date, _) =>
+      second is :qualified or (second is :last_chance(later, _) and date <= later)
+    :qualified => second is :qualified
+  }
+}
 
 fn row(line: Line) -> List<Text> {
   [line.name, urgency_text(line.urgency) + if line.is_awaited { ", result awaited" } else { "" }]

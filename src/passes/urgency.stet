@@ -25,6 +25,37 @@ pub fn Urgency.rank(self) -> (Int, Date) {
 
 // While a result is awaited, this is the urgency of her worst outcome.
 pub fn of(programme: Programme, ahead: Ahead) -> Urgency {
+  // She has no route, or is qualified, only if that's so in every outcome.
+  claim (result is :no_route) == every outlook in outlooks(ahead) { finds_no_route(outlook) }
+  claim (result is :qualified)
+    == every outlook in outlooks(ahead) { outlook.prospect is :qualified(_) }
+
+  // No outcome without a route is passed over, and nor is one that needs repeats.
+  claim (result is :no_route | :no_route_if(_))
+    == any outlook in outlooks(ahead) { finds_no_route(outlook) }
+  claim (result is :no_route | :no_route_if(_) | :needs_repeats)
+    == any outlook in outlooks(ahead) { outlook.prospect is :off_course(_) }
+  claim if result is :no_route_if(choices) {
+    ahead is :awaiting(possible) and any each in possible {
+      each.choices == choices and finds_no_route(each.outlook_if_so)
+    }
+  }
+
+  // The last chance is one of hers, and no outcome has an earlier one.
+  claim if result is :last_chance(date, exam) {
+    any outlook in outlooks(ahead) {
+      outlook.prospect is :on_course(_)
+        and any chance in outlook.last_chances { chance.date == date and chance.exam == exam }
+    }
+  }
+
+  claim if result is :last_chance(date, _) {
+    every outlook in outlooks(ahead) {
+      outlook.prospect is :qualified(_)
+        or every chance in outlook.last_chances { date <= chance.date }
+    }
+  }
+
   match ahead {
     :known(_, outlook) => of_outlook(programme, outlook)
     :awaiting(possible) => of_outcomes(programme, possible)
@@ -64,4 +95,16 @@ fn most_urgent(programme: Programme, urgencies: [Urgency]) -> Urgency {
 fn Urgency.exam_position(self, programme: Programme) -> Int {
   :last_chance(_, exam) = self else return 0
   programme.exams.position(exam) else panic("a last chance is at one of the programme's exams")
+}
+
+spec fn outlooks(ahead: Ahead) -> [Outlook] {
+  match ahead {
+    :known(_, outlook) => [outlook]
+    :awaiting(possible) => possible.map(each => each.outlook_if_so)
+  }
+}
+
+// Her page says that no route was found.
+spec fn finds_no_route(outlook: Outlook) -> Bool {
+  outlook.prospect is :off_course(obstacle) and obstacle is not :needs_repeats(_)
 }
