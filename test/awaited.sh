@@ -38,3 +38,7 @@ expect_lines 10 '^The stay ends on 2034-12-31\.$'
 
 # Only one of her outcomes has all four near misses.
 expect_lines 10 '^  The stay ends on 2035-04-30, extended from 2034-12-31\.$'
+
+earliest=$(awk '/ after this, / { print $1 }' out | sort | head -n 1)
+"$PROGRAM" programme.json candidates.csv results.csv --on 2027-01-08 --summary > out
+expect_lines 10 "^  nurse [0-9]*  *last chance $earliest e[1-8], result awaited\$"

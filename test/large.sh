@@ -37,3 +37,10 @@ expect_for_everyone() {
 # Six more exams follow e2, a month apart, and the last has to be passed by the deadline.
 expect_for_everyone '2028-05-15  e2  after this, the e1 pass ends on 2028-12-14'
 expect_for_everyone '2034-06-15  e2  after this, the stay ends on 2034-12-31'
+
+# They all tie, so the summary has them in the file's order.
+"$PROGRAM" programme.json candidates.csv results.csv --on 2027-01-08 --summary > out
+awk 'BEGIN {
+  print "Summary on 2027-01-08"
+  for (n = 1; n <= 500; n++) printf "  nurse %-3d  last chance 2028-05-15 e2\n", n
+}' | diff - out
