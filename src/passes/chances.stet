@@ -17,6 +17,17 @@ spec fn starts_stage(stages: [Stage], exam: Str, date: Date) -> Bool {
   any stage in stages { stage.exam == exam and stage.sittings.first() == date }
 }
 
+// Some route takes the stage's last sitting, and takes nothing before the first of these chances.
+spec fn can_wait(standing: Standing, stage: Stage, chances: [LastChance]) -> Bool {
+  any plan: Plan {
+    is_route(standing, plan)
+      and plan.get(stage.exam) == stage.sittings.last()
+      and every _, date in plan {
+        any chance in chances { chance.date <= date }
+      }
+  }
+}
+
 // Some route takes this sitting and avoids the loss, and no route that lets it go by does.
 spec fn is_last_chance(standing: Standing, chance: LastChance) -> Bool {
   if chance.loss is :cuts_short(other, last) { return keeps_open(standing, chance, other, last) }

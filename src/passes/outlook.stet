@@ -51,6 +51,12 @@ pub fn of(standing: Standing) -> Outlook {
     }
   }
 
+  // If she sits nothing before her first last chance, she still has a route, and each stage's last
+  // sitting is still in time.
+  claim if result.prospect is :on_course(stages) {
+    every stage in stages { can_wait(standing, stage, result.last_chances) }
+  }
+
   // No stage is left out: passing each at its first sitting is a route.
   claim if result.prospect is :on_course(stages) {
     any plan: Plan {

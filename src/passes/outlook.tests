@@ -115,6 +115,22 @@ fn draw_chain_world(edit rng: Rng) -> World {
   draw_nurse(edit rng, rules, worlds.dates[..6])
 }
 
+// She starts with exemptions that may run out.
+fn draw_crowded_world(edit rng: Rng) -> World {
+  rules = Frozen.of(worlds.draw_crowded(edit rng))
+  today = worlds.dates[0]
+  var history = List<Entry>()
+  for exam in rules.exams.keys()[..3] {
+    until = worlds.one_of(edit rng, worlds.dates)
+    if rng.below(4) > 0 {
+      history.push(Entry { date: today, exam, outcome: :exempt(until) })
+    }
+  }
+
+  first_stay_ends = worlds.one_of(edit rng, worlds.dates[25..])
+  World { standing: Standing(rules, first_stay_ends, history, today), first_stay_ends, history }
+}
+
 fn draw_nurse(edit rng: Rng, rules: Frozen<Programme>, report_days: [Date]) -> World {
   today = worlds.one_of(edit rng, report_days)
   first_stay_ends = worlds.one_of(edit rng, worlds.dates[12..])
@@ -239,6 +255,36 @@ test "a nurse with a pass at stake is warned of each sitting that she may come t
   var rng = random.new(seed), world = draw_world(edit rng)
   while not world.has_pass_at_stake() { world = draw_world(edit rng) }
   check_against_every_route(world)
+}
+
+// Follows her from day to day, while she sits nothing.
+fn check_idle_nurse(world: World) {
+  var before = of(world.standing)
+  for at in 1..worlds.dates.size {
+    (eve, today) = (worlds.dates[at - 1], worlds.dates[at])
+    if today <= world.standing.today { continue }
+    :on_course(stages) = before.prospect else return
+    after = of(Standing(world.standing.programme, world.first_stay_ends, world.history, today))
+    if not before.last_chances.any(last => last.date == eve) {
+      expect after.prospect is :on_course(left)
+        and stages.all(
+          stage => left.any(
+            later => later.exam == stage.exam and later.sittings.last() == stage.sittings.last()
+          )
+        )
+    }
+
+    before = after
+  }
+}
+
+test "only on a last chance's day does she lose her route, or an exam's last sitting in time" (
+  seed: u64,
+) {
+  set_time_limit(120s)
+  var rng = random.new(seed)
+  check_idle_nurse(draw_world(edit rng))
+  for _ in 0..10 { check_idle_nurse(draw_crowded_world(edit rng)) }
 }
 
 test "a nurse who'd qualify by passing every sitting is never told that she can't" (seed: u64) {

@@ -68,6 +68,25 @@ pub fn draw_chain(edit rng: Rng) -> Programme {
   Programme("Nurse", some_of(edit rng, names[..3], 70) + [names[3]], exams)
 }
 
+// Four exams that share five days, so that she often has a choice of what to sit on one of them.
+pub fn draw_crowded(edit rng: Rng) -> Programme {
+  names: List<Text> = ["a", "b", "c", "d"]
+  var shared = copy dates[1..]
+  rng.shuffle(edit shared)
+  var exams = List<Exam>()
+  for at, name in names {
+    exams.push(Exam {
+      name,
+      sittings: some_of(edit rng, shared[..5], 60),
+      prerequisites: some_of(edit rng, names[..at], 60),
+      attempt_limit: if rng.below(2) == 0 { none } else { 1 + rng.below(2) },
+      valid_months: one_of(edit rng, [3, 6, 12, 24]),
+    })
+  }
+
+  Programme("Nurse", some_of(edit rng, names[..3], 40) + [names[3]], exams)
+}
+
 // Returns an entry for each sitting, and a few exemptions, in the order in which they take effect.
 // The rules may refuse any of them.
 pub fn draw_entries(edit rng: Rng, rules: Programme) -> List<Entry> {
