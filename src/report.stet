@@ -3,7 +3,7 @@ import printf
 import time { Date }
 import unicode
 import ./passes/outcomes { Choice, PossibleOutcome, Supposition }
-import ./passes/outlook { LastChance, Loss, Outlook, Prospect }
+import ./passes/outlook { LastChance, Loss, Outlook, Prospect, ToPass }
 import ./passes/periods
 import ./passes/position { Next, Position, SurePass }
 import ./passes/routes { Obstacle }
@@ -157,7 +157,15 @@ fn chances_heading(prospect: Prospect) -> Str {
 }
 
 fn chance_row(standing: Standing, chance: LastChance) -> List<Text> {
-  ["{chance.date}", chance.exam, "after this, {loss_text(standing, chance.loss)}"]
+  ["{chance.date}", to_pass_text(chance.to_pass), "after this, {loss_text(standing, chance.loss)}"]
+}
+
+pub fn to_pass_text(to_pass: ToPass) -> Text {
+  match to_pass {
+    :exam(name) => name
+    :any_of(names) => names.join(" or ")
+    :all_of(names) => names.join(" and ")
+  }
 }
 
 fn loss_text(standing: Standing, loss: Loss) -> Text {

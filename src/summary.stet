@@ -46,7 +46,7 @@ fn urgency_text(need: Urgency) -> Text {
     :no_route => "no route"
     :no_route_if(choices) => "no route if {report.choices_text(choices)}"
     :needs_repeats => "needs repeats"
-    :last_chance(date, exam) => "last chance {date} {exam}"
+    :last_chance(date, to_pass) => "last chance {date} {report.to_pass_text(to_pass)}"
     :qualified => "qualified"
   }
 }

@@ -30,33 +30,37 @@ spec fn can_wait(standing: Standing, stage: Stage, chances: [LastChance]) -> Boo
 
 // Some route takes this sitting and avoids the loss, and no route that lets it go by does.
 spec fn is_last_chance(standing: Standing, chance: LastChance) -> Bool {
-  if chance.loss is :cuts_short(other, last) { return keeps_open(standing, chance, other, last) }
+  :exam(exam) = chance.to_pass else return false
+  if chance.loss is :cuts_short(other, last) {
+    return keeps_open(standing, exam, chance.date, other, last)
+  }
+
   if chance.loss is :blocked(obstacle) and not obstacle.applies_to(standing) { return false }
   (any plan: Plan {
     is_route(standing, plan)
-      and plan.get(chance.exam) == chance.date
+      and plan.get(exam) == chance.date
       and avoids(standing, plan, chance.loss)
   })
     and every plan: Plan {
       if is_route(standing, plan) {
-        plan.get(chance.exam) is some(date) and (date <= chance.date or suffers(plan, chance.loss))
+        plan.get(exam) is some(date) and (date <= chance.date or suffers(plan, chance.loss))
       }
     }
 }
 
 // Some route takes this sitting, and the `other` exam after `last`. Every route that leaves the
 // other exam so late has this one by this sitting.
-spec fn keeps_open(standing: Standing, chance: LastChance, other: Str, last: Date) -> Bool {
+spec fn keeps_open(standing: Standing, exam: Str, day: Date, other: Str, last: Date) -> Bool {
   (any plan: Plan {
     is_route(standing, plan)
-      and plan.get(chance.exam) == chance.date
+      and plan.get(exam) == day
       and plan.get(other) is some(date)
       and date > last
   })
     and every plan: Plan {
       if is_route(standing, plan) {
         (plan.get(other) is some(date) and date <= last)
-          or (plan.get(chance.exam) is some(date) and date <= chance.date)
+          or (plan.get(exam) is some(date) and date <= day)
       }
     }
 }
@@ -75,12 +79,15 @@ spec fn suffers(plan: Plan, loss: Loss) -> Bool {
 }
 
 spec fn has_final_chance(chances: [LastChance], exam: Str) -> Bool {
-  any chance in chances { chance.exam == exam and chance.loss is :blocked(_) }
+  any chance in chances {
+    chance.to_pass is :exam(name) and name == exam and chance.loss is :blocked(_)
+  }
 }
 
 // She may take this sitting as things stand, and its loss comes before the exam is held again.
 spec fn is_direct_chance(standing: Standing, chance: LastChance) -> Bool {
-  standing.programme.exams.get(chance.exam) is some(exam)
+  chance.to_pass is :exam(name)
+    and standing.programme.exams.get(name) is some(exam)
     and is_open_and_unpassed(standing, exam, chance.date)
     and runs_out_after(standing, exam, chance.date)
     and is_loss_after(standing, exam, chance.date, chance.loss)
@@ -92,7 +99,7 @@ spec fn warns_of_all(standing: Standing, chances: [LastChance], exam: Exam) -> B
 
 spec fn warns_of(standing: Standing, chances: [LastChance], exam: Exam, date: Date) -> Bool {
   not (is_open_and_unpassed(standing, exam, date) and runs_out_after(standing, exam, date))
-    or any chance in chances { chance.exam == exam.name and chance.date == date }
+    or any chance in chances { chance.to_pass == :exam(exam.name) and chance.date == date }
 }
 
 spec fn is_open_and_unpassed(standing: Standing, exam: Exam, date: Date) -> Bool {

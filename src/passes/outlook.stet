@@ -18,8 +18,18 @@ pub type Loss =
   | blocked(Obstacle)
   | cuts_short(exam: Text, last: Date)  // No sitting of this other exam after `last` is in time.
 
-// `loss` is what happens if she hasn't passed the exam by this sitting.
-pub data LastChance { date: Date, exam: Text, loss: Loss }
+// What she has to pass at a last chance. Several names are in the programme's order.
+pub type ToPass = exam(Text) | any_of(List<Text>) | all_of(List<Text>)
+
+pub fn ToPass.names(self) -> List<Text> {
+  match self {
+    :exam(name) => [name]
+    :any_of(names) | :all_of(names) => names
+  }
+}
+
+// `loss` is what happens if she hasn't passed that by this day.
+pub data LastChance { date: Date, to_pass: ToPass, loss: Loss }
 
 pub data Outlook { prospect: Prospect, last_chances: List<LastChance> = [] }
 
@@ -137,8 +147,13 @@ fn follow(
     needed = Set.of(route.sittings.keys())
     spec in_time = route.sittings
     route = route.after_missing(exam) catch obstacle {
-      prove is_last_chance(standing, LastChance { date, exam, loss: :blocked(obstacle) })
-      chances.push(LastChance { date, exam, loss: :blocked(obstacle) })
+      prove is_last_chance(standing, LastChance {
+        date,
+        to_pass: :exam(exam),
+        loss: :blocked(obstacle),
+      })
+
+      chances.push(LastChance { date, to_pass: :exam(exam), loss: :blocked(obstacle) })
       return Stage { exam, sittings }
     }
 
@@ -150,8 +165,13 @@ fn follow(
 
     if not lost.is_empty() {
       prove avoids(standing, in_time, :passes_expire(lost))
-      prove is_last_chance(standing, LastChance { date, exam, loss: :passes_expire(lost) })
-      chances.push(LastChance { date, exam, loss: :passes_expire(lost) })
+      prove is_last_chance(standing, LastChance {
+        date,
+        to_pass: :exam(exam),
+        loss: :passes_expire(lost),
+      })
+
+      chances.push(LastChance { date, to_pass: :exam(exam), loss: :passes_expire(lost) })
       warn_of_retakes(route, Sitting { exam, date }, needed, edit chances)
     }
   }
@@ -183,7 +203,11 @@ fn warn_of_retakes(
     if needed.has(exam) { continue }
     date = route.last_sitting(exam)
     if date <= missed.date {
-      chances.push(LastChance { date, exam, loss: :cuts_short(missed.exam, missed.date) })
+      chances.push(LastChance {
+        date,
+        to_pass: :exam(exam),
+        loss: :cuts_short(missed.exam, missed.date),
+      })
     }
   }
 }
@@ -210,7 +234,7 @@ fn direct_chances(standing: Standing) -> List<LastChance> {
       invariant every done in open[..at] { warns_of(standing, chances, exam, done) }
 
       if loss_after(standing, exam, date) is some(loss) {
-        chances.push(LastChance { date, exam: name, loss })
+        chances.push(LastChance { date, to_pass: :exam(name), loss })
       }
     }
   }

@@ -5,7 +5,12 @@ import ./standing { Entry }
 import ./worlds
 
 fn chance(date: Str, exam: Str, loss: Loss) -> LastChance {
-  LastChance { date: day(date), exam, loss }
+  LastChance { date: day(date), to_pass: :exam(exam), loss }
+}
+
+fn LastChance.sitting(self) -> Sitting {
+  :exam(exam) = @to_pass else panic("this is a chance at one exam")
+  Sitting { exam, date: @date }
 }
 
 // This is valid until 2027-07-05.
@@ -222,15 +227,16 @@ fn check_against_every_route(world: World) {
     expect stage.sittings == Set.of(plans.map(plan => plan[stage.exam])).keys().sorted()
 
     var chances = List<(Date, List<Text>?)>()
-    for last in found.last_chances.filter(last => last.exam == stage.exam) {
+    for last in found.last_chances.filter(last => last.sitting().exam == stage.exam) {
       chances.push((last.date, if last.loss is :passes_expire(names) { names } else { none }))
     }
 
     expect chances == world.chances_among(plans, stage.exam)
   }
 
-  others = found.last_chances.filter(last => not stages.any(stage => stage.exam == last.exam))
-  expect others.map(last => Sitting { exam: last.exam, date: last.date })
+  others =
+    found.last_chances.filter(last => not stages.any(stage => stage.exam == last.sitting().exam))
+  expect others.map(last => last.sitting())
     == stages
       .flat_map(stage => world.sittings_gone_when_needed(plans, stage))
       .sorted_by(sitting => sitting.date)
@@ -332,7 +338,7 @@ fn World.reasons(self) -> List<Reason> {
   if found.prospect is :off_course(obstacle) { return [Reason { obstacle }] }
   found.last_chances.filter_map(last => {
     :blocked(obstacle) = last.loss else return none
-    Reason { obstacle, missed: Sitting { exam: last.exam, date: last.date } }
+    Reason { obstacle, missed: last.sitting() }
   })
 }
 

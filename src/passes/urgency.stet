@@ -1,7 +1,7 @@
 // How soon a candidate needs her coordinator.
 import time { Date }
 import ./outcomes { PossibleOutcome, Supposition }
-import ./outlook { Outlook }
+import ./outlook { Outlook, ToPass }
 import ./periods
 import ./position { Ahead }
 import ./programme { Programme }
@@ -10,7 +10,7 @@ pub type Urgency =
   | no_route
   | no_route_if(List<Supposition>)  // She has none in this outcome, but can qualify in another.
   | needs_repeats
-  | last_chance(date: Date, exam: Text)
+  | last_chance(date: Date, to_pass: ToPass)
   | qualified
 
 // The most urgent has the lowest rank. Last chances on one day tie, whatever their exams.
@@ -42,10 +42,10 @@ pub fn of(programme: Programme, ahead: Ahead) -> Urgency {
   }
 
   // The last chance is one of hers, and no outcome has an earlier one.
-  claim if result is :last_chance(date, exam) {
+  claim if result is :last_chance(date, to_pass) {
     any outlook in outlooks(ahead) {
       outlook.prospect is :on_course(_)
-        and any chance in outlook.last_chances { chance.date == date and chance.exam == exam }
+        and any chance in outlook.last_chances { chance.date == date and chance.to_pass == to_pass }
     }
   }
 
@@ -81,20 +81,21 @@ fn of_outlook(programme: Programme, outlook: Outlook) -> Urgency {
     :off_course(_) => :no_route
     :on_course(_) => most_urgent(
       programme,
-      outlook.last_chances.map(chance => Urgency.last_chance(chance.date, chance.exam)),
+      outlook.last_chances.map(chance => Urgency.last_chance(chance.date, chance.to_pass)),
     )
   }
 }
 
-// Of last chances on the same day, this takes the exam that's first in the programme.
+// Of last chances on the same day, this takes the one whose first exam is first in the programme.
 fn most_urgent(programme: Programme, urgencies: [Urgency]) -> Urgency {
   urgencies.min_by(each => (each.rank(), each.exam_position(programme)))
     else panic("there's always an outcome, and a route always has a last chance")
 }
 
 fn Urgency.exam_position(self, programme: Programme) -> Int {
-  :last_chance(_, exam) = self else return 0
-  programme.exams.position(exam) else panic("a last chance is at one of the programme's exams")
+  :last_chance(_, to_pass) = self else return 0
+  programme.exams.position(to_pass.names()[0])
+    else panic("a last chance is at one of the programme's exams")
 }
 
 spec fn outlooks(ahead: Ahead) -> [Outlook] {

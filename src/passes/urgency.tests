@@ -13,20 +13,20 @@ const language_pass = entry("2025-07-06", "language", :passed)
 
 test "with a route, her earliest last chance counts" {
   expect urgency_of([language, nursing], "2028-06-14", [language_pass])
-    == :last_chance(day("2027-02-14"), "nursing")
+    == :last_chance(day("2027-02-14"), :exam("nursing"))
 }
 
 test "a last chance to retake an exam ahead of need counts too" {
   early = Exam { ..language, sittings: days("2025-07-06 2027-01-24") }
   expect urgency_of([early, nursing], "2028-06-14", [language_pass])
-    == :last_chance(day("2027-01-24"), "language")
+    == :last_chance(day("2027-01-24"), :exam("language"))
 }
 
 test "on one day, the exam that's first in the programme is named, wherever her page has it" {
   // Her page lists the retake of language after the nursing exam that it keeps open.
   same_day = Exam { ..language, sittings: days("2025-07-06 2027-02-14") }
   expect urgency_of([same_day, nursing], "2028-06-14", [language_pass])
-    == :last_chance(day("2027-02-14"), "language")
+    == :last_chance(day("2027-02-14"), :exam("language"))
 }
 
 test "a deadline isn't a last chance" {
@@ -48,14 +48,14 @@ const recent_awaited = entry("2026-12-06", "language", :awaited)
 test "she's qualified only if she is in every outcome" {
   expect urgency_of([recent], "2027-12-31", [language_pass, recent_awaited]) == :qualified
   expect urgency_of([recent], "2027-12-31", [recent_awaited])
-    == :last_chance(day("2027-07-04"), "language")
+    == :last_chance(day("2027-07-04"), :exam("language"))
 }
 
 test "if outcomes tie, the exam that's first in the programme is named" {
   // If she has passed, only nursing is left. If she has failed, both are, on the same day.
   same_day = Exam { name: "nursing", sittings: days("2027-07-04") }
   expect urgency_of([recent, same_day], "2027-12-31", [recent_awaited])
-    == :last_chance(day("2027-07-04"), "language")
+    == :last_chance(day("2027-07-04"), :exam("language"))
 }
 
 test "she has no route outright only if no result would give her one" {
