@@ -3,11 +3,12 @@
 ## Open questions about the spec
 SPEC.md is a brief, so these were decided here. The owner may want them otherwise.
 
-- **Should the summary say just `no route, result awaited` of a nurse who has no route in only some
-  outcomes?** The summary's ticket would have it so, but rule 11 forbids that, and the ticket doesn't
-  name the rule. So she has the place in the list that the ticket gives her, and her line has an "if":
-  `no route if Nursing on 2028-02-13 is failed, result awaited`. Of several such outcomes, it names
-  the last on her page, since failures come last.
+- **Should a joint chance (rule 6) also name the exam whose last sitting is at stake, if that's held on
+  the day too?** Passing it would make the loss harmless, but wouldn't keep the later sitting in time.
+  So it isn't named, just as it isn't at a single retake's last chance.
+- **Is she supposed to pass her other last chances on a joint chance's day?** They're supposed to be
+  open to her, but not sure to be passed. So if two retakes share a day with Nursing's first last
+  chance, she's warned that she needs one of them to keep next year's Nursing open, as rule 6 asks.
 
 ## Rules that must always hold
 1. A nurse is qualified only if all her required passes were valid on the same day. She is qualified
@@ -24,7 +25,11 @@ SPEC.md is a brief, so these were decided here. The owner may want them otherwis
    chance is still in time, if she passes her other exams in time too. If she lets it go by, she has
    to retake the passes that it names, or else has no route left. If a retake, or an exam that leads
    to it, can't wait until she has let that sitting go by, it has a last chance of its own, which
-   says what she gives up without it.
+   says what she gives up without it. Sittings that could stand in for each other share a *joint
+   chance*. She has at most one, on the first day that would cost her every route, or the last sitting
+   in time of an exam that's still to pass, if she let all but her last chances go by. That's looked
+   for only through the day of her earliest other last chance, so such a day may show only once an
+   earlier last chance has gone by.
 7. A nurse with no route is told so, or is shown a way (rule 9). She gets "Deadlines (meeting them may
    not be enough)" in place of "Last chances", since they don't promise that she can qualify. They
    are exactly the sittings that she may take as things stand, in an exam in which she has no valid
@@ -53,8 +58,17 @@ With `--summary`:
 13. Every nurse who would get a page gets exactly one line.
 14. No last chance on a nurse's page is earlier than the one on her line.
 
+On any page, and within each outcome:
+
+15. A nurse who sits nothing never loses her last route on a day without a last chance.
+
 ## Other rules that a user would notice
-- Each last chance is worked out alone, so she may not be able to meet them all together.
+- Apart from a joint chance, each last chance is worked out alone, so she may not be able to meet them
+  all together.
+- A joint chance goes by her routes, so it doesn't name an exam that would help only if she passed it
+  that day and again later.
+- If a nurse has no route in several outcomes but not in all, her summary line names the last on her
+  page. If several outcomes' last chances tie by date and first name, it shows the first.
 - A near miss earns nothing while she holds that exam's pass, even on a renewal that she needs. Need
   shifts when dates are added, and a granted extension mustn't.
 - A pass uses an attempt, and the count never starts again. So a nurse who passes at her last attempt

@@ -173,6 +173,7 @@ fn loss_text(standing: Standing, loss: Loss) -> Text {
     :blocked(obstacle) => obstacle_text(standing, obstacle)
     :passes_expire(names) => names.map(name => expiry_text(standing, name)).join(" and ")
     :cuts_short(exam, last) => "no sitting of {exam} after {last} is in time"
+    :no_route => "no route is left"
   }
 }
 

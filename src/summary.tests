@@ -18,8 +18,9 @@ fn last_chances_in(rules: Programme, outcome: Str) -> List<Reading> {
   (_, rows) = outcome.cut_text("Last chances:\n")
   (rows else "").lines().map(row => {
     [date, exam, ..] = row.words().list() else panic("a last chance has a date and an exam")
+    names = row.cut_text("after this").0.trim().trim_prefix(date).trim()
     exam_at = rules.exams.position(exam) else panic("the exam is in the programme")
-    Reading { kind: 3, words: "last chance {date} {exam}", date, exam_at }
+    Reading { kind: 3, words: "last chance {date} {names}", date, exam_at }
   })
 }
 
@@ -37,7 +38,9 @@ fn reading_of(rules: Programme, page: Str) -> Reading {
   readings = outcomes_on(page).flat_map(outcome => readings_of(rules, outcome))
   var worst = readings[0]
   for each in readings {
-    if (each.kind, each.date, each.exam_at) <= (worst.kind, worst.date, worst.exam_at) {
+    // Of those that tie, the first last chance is named, but the last outcome with no route.
+    if each.kind == 1
+        or (each.kind, each.date, each.exam_at) < (worst.kind, worst.date, worst.exam_at) {
       worst = each
     }
   }

@@ -6,31 +6,32 @@ spec fn is_in_time(standing: Standing, exam: Str, date: Date) -> Bool {
 }
 
 spec fn is_stage(standing: Standing, stage: Stage) -> Bool {
-  (every date in stage.sittings { is_in_time(standing, stage.exam, date) }) and every plan: Plan {
-    if is_route(standing, plan) {
-      plan.get(stage.exam) is some(date) and stage.sittings.has(date)
+  is_rising(stage.sittings)
+    and (every date in stage.sittings { is_in_time(standing, stage.exam, date) })
+    and every plan: Plan {
+      if is_route(standing, plan) {
+        plan.get(stage.exam) is some(date) and stage.sittings.has(date)
+      }
     }
-  }
 }
 
 spec fn starts_stage(stages: [Stage], exam: Str, date: Date) -> Bool {
   any stage in stages { stage.exam == exam and stage.sittings.first() == date }
 }
 
-// Some route takes the stage's last sitting, and takes nothing before the first of these chances.
-spec fn can_wait(standing: Standing, stage: Stage, chances: [LastChance]) -> Bool {
+// Some route takes the stage's last sitting, and takes nothing before `day`.
+spec fn can_wait(standing: Standing, stage: Stage, day: Date) -> Bool {
   any plan: Plan {
     is_route(standing, plan)
       and plan.get(stage.exam) == stage.sittings.last()
-      and every _, date in plan {
-        any chance in chances { chance.date <= date }
-      }
+      and every _, date in plan { date >= day }
   }
 }
 
 // Some route takes this sitting and avoids the loss, and no route that lets it go by does.
 spec fn is_last_chance(standing: Standing, chance: LastChance) -> Bool {
   :exam(exam) = chance.to_pass else return false
+  if chance.loss is :no_route { return false }
   if chance.loss is :cuts_short(other, last) {
     return keeps_open(standing, exam, chance.date, other, last)
   }
@@ -63,6 +64,45 @@ spec fn keeps_open(standing: Standing, exam: Str, day: Date, other: Str, last: D
           or (plan.get(exam) is some(date) and date <= day)
       }
     }
+}
+
+// If she takes nothing through this day but the `others` that are on it, the loss follows. She
+// avoids it by adding any one of the names, or all of them, as the chance says.
+spec fn is_joint_chance(standing: Standing, chance: LastChance, others: [LastChance]) -> Bool {
+  not is_enough(standing, chance, others, []) and match chance.to_pass {
+    :exam(_) => false
+    :any_of(names) => not names.is_empty()
+      and every name in names { is_enough(standing, chance, others, [name]) }
+    :all_of(names) => is_enough(standing, chance, others, names)
+  }
+}
+
+spec fn is_enough(
+  standing: Standing,
+  chance: LastChance,
+  others: [LastChance],
+  names: [Text],
+) -> Bool {
+  any plan: Plan {
+    is_route(standing, plan) and escapes(plan, chance.loss) and every exam, date in plan {
+      date > chance.date
+        or (date == chance.date and (names.has(exam) or has_chance(others, exam, date)))
+    }
+  }
+}
+
+spec fn escapes(plan: Plan, loss: Loss) -> Bool {
+  if loss is :cuts_short(exam, last) {
+    plan.get(exam) is some(date) and date > last
+  } else {
+    loss is :no_route
+  }
+}
+
+spec fn has_chance(chances: [LastChance], exam: Str, date: Date) -> Bool {
+  any chance in chances {
+    chance.date == date and chance.to_pass is :exam(name) and name == exam
+  }
 }
 
 // She holds the passes that are at stake, and doesn't take any of those exams again.

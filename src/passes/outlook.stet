@@ -1,5 +1,5 @@
 // What's ahead of a candidate: the sittings that remain, and which of them are last chances.
-part chances
+part chances, joint, joint_lemmas
 
 import time { Date }
 import ./lacks
@@ -17,8 +17,10 @@ pub type Loss =
   | passes_expire(List<Text>)  // She holds these now, but they'd expire while she still needs them.
   | blocked(Obstacle)
   | cuts_short(exam: Text, last: Date)  // No sitting of this other exam after `last` is in time.
+  | no_route  // She has let several exams' sittings go by, so no one obstacle is named.
 
-// What she has to pass at a last chance. Several names are in the programme's order.
+// What she has to pass at a last chance. It's one `exam`, except at a joint chance (joint.stet),
+// which has one or more names in the programme's order.
 pub type ToPass = exam(Text) | any_of(List<Text>) | all_of(List<Text>)
 
 pub fn ToPass.names(self) -> List<Text> {
@@ -51,7 +53,10 @@ pub fn of(standing: Standing) -> Outlook {
 
   // If she passes at a last chance she's still in time, and if she lets it go by, its loss follows.
   claim if result.prospect is :on_course(_) {
-    every chance in result.last_chances { is_last_chance(standing, chance) }
+    every at, chance in result.last_chances {
+      is_last_chance(standing, chance)
+        or (at == 0 and is_joint_chance(standing, chance, result.last_chances[1..]))
+    }
   }
 
   // Each stage has exactly the sittings that are in time, and she's warned of the final one.
@@ -64,7 +69,8 @@ pub fn of(standing: Standing) -> Outlook {
   // If she sits nothing before her first last chance, she still has a route, and each stage's last
   // sitting is still in time.
   claim if result.prospect is :on_course(stages) {
-    every stage in stages { can_wait(standing, stage, result.last_chances) }
+    result.last_chances.first() is some(first)
+      and every stage in stages { can_wait(standing, stage, first.date) }
   }
 
   // No stage is left out: passing each at its first sitting is a route.
@@ -105,7 +111,9 @@ pub fn of(standing: Standing) -> Outlook {
     if route.sittings.has(name) { stages.push(follow(standing, route, name, edit chances)) }
   }
 
-  Outlook { prospect: :on_course(stages), last_chances: by_date(chances) }
+  var last_chances = by_date(chances)
+  if joint_chance(route, stages, last_chances) is some(joint) { last_chances.insert(0, joint) }
+  Outlook { prospect: :on_course(stages), last_chances }
 }
 
 fn by_date(chances: [LastChance]) -> List<LastChance> { chances.sorted_by(chance => chance.date) }
@@ -132,6 +140,8 @@ fn follow(
   loop {
     invariant identical(route.standing, standing), is_route(standing, route.sittings)
     invariant every date in sittings { is_in_time(standing, exam, date) }
+    invariant is_rising(sittings)
+    invariant every date in sittings { route.sittings.get(exam) is some(next) and date < next }
     invariant (sittings.first() else route.sittings.get(exam)) == (old earliest).sittings.get(exam)
     invariant every plan: Plan {
       if is_route(standing, plan) and not route.leads_to(plan) {

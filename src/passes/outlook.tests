@@ -8,6 +8,12 @@ fn chance(date: Str, exam: Str, loss: Loss) -> LastChance {
   LastChance { date: day(date), to_pass: :exam(exam), loss }
 }
 
+fn LastChance.is_joint(self) -> Bool { @to_pass is not :exam(_) }
+
+fn Outlook.own_chances(self) -> List<LastChance> {
+  @last_chances.filter(last => not last.is_joint())
+}
+
 fn LastChance.sitting(self) -> Sitting {
   :exam(exam) = @to_pass else panic("this is a chance at one exam")
   Sitting { exam, date: @date }
@@ -227,7 +233,7 @@ fn check_against_every_route(world: World) {
     expect stage.sittings == Set.of(plans.map(plan => plan[stage.exam])).keys().sorted()
 
     var chances = List<(Date, List<Text>?)>()
-    for last in found.last_chances.filter(last => last.sitting().exam == stage.exam) {
+    for last in found.own_chances().filter(last => last.sitting().exam == stage.exam) {
       chances.push((last.date, if last.loss is :passes_expire(names) { names } else { none }))
     }
 
@@ -235,11 +241,63 @@ fn check_against_every_route(world: World) {
   }
 
   others =
-    found.last_chances.filter(last => not stages.any(stage => stage.exam == last.sitting().exam))
-  expect others.map(last => last.sitting())
-    == stages
-      .flat_map(stage => world.sittings_gone_when_needed(plans, stage))
-      .sorted_by(sitting => sitting.date)
+    found.own_chances().filter(last => not stages.any(stage => stage.exam == last.sitting().exam))
+  gone = stages.flat_map(stage => world.sittings_gone_when_needed(plans, stage))
+
+  // No rule orders the retakes of one day.
+  expect others.map(last => (last.date, last.sitting().exam)).sorted()
+    == gone.map(sitting => (sitting.date, sitting.exam)).sorted()
+  expect found.last_chances.map(last => last.date).is_sorted()
+  check_joint_chance(found, stages, plans)
+}
+
+// The routes that have no sitting through `day`, other than that day's sittings of these exams.
+fn routes_left(plans: [Plan], day: Date, taken: [Text]) -> List<Plan> {
+  plans.filter(plan => plan.all((exam, date) => date > day or (date == day and taken.has(exam))))
+}
+
+fn loss_among(left: [Plan], stages: [Stage]) -> Loss? {
+  for stage in stages {
+    last = left.map(plan => plan[stage.exam]).max() else return :no_route
+    if last != stage.sittings.last() { return :cuts_short(stage.exam, last) }
+  }
+
+  none
+}
+
+// Lets each day go by in turn, through that of her earliest last chance.
+fn check_joint_chance(found: Outlook, stages: [Stage], plans: [Plan]) {
+  own = found.own_chances()
+  for day in worlds.dates.filter(day => day <= own[0].date) {
+    told = own.filter(last => last.date == day).map(last => last.sitting().exam)
+    loss = loss_among(routes_left(plans, day, told), stages) else continue
+    joint = found.last_chances[0]
+    expect (joint.date, joint.loss) == (day, loss) and found.last_chances[1..] == own
+
+    // These are the routes that avoid that loss.
+    wanted = plans.filter(plan => {
+      :cuts_short(exam, _) = loss else return true
+      stages.any(stage => stage.exam == exam and stage.sittings.last() == plan[exam])
+    })
+
+    exams: List<Text> = ["a", "b", "c", "d"]
+    enough = exams.filter(exam => not routes_left(wanted, day, told + [exam]).is_empty())
+    if not enough.is_empty() {
+      expect joint.to_pass == :any_of(enough)
+      return
+    }
+
+    names = joint.to_pass.names()
+    expect joint.to_pass == :all_of(exams.filter(exam => names.has(exam)))
+    expect not routes_left(wanted, day, told + names).is_empty()
+    for spare in names {
+      expect routes_left(wanted, day, told + names.filter(name => name != spare)).is_empty()
+    }
+
+    return
+  }
+
+  expect found.last_chances == own
 }
 
 test "the outlook agrees with a trial of every route" (seed: u64) {
@@ -260,6 +318,21 @@ test "a nurse with a pass at stake is warned of each sitting that she may come t
   set_time_limit(120s)
   var rng = random.new(seed), world = draw_world(edit rng)
   while not world.has_pass_at_stake() { world = draw_world(edit rng) }
+  check_against_every_route(world)
+}
+
+test "a nurse whose exams share days is told of the first that she can't let go by" (seed: u64) {
+  set_time_limit(120s)
+  var rng = random.new(seed), world = draw_crowded_world(edit rng)
+  check_against_every_route(world)
+
+  // Few have a joint chance, and far fewer have to pass several exams at it.
+  loop {
+    world = draw_crowded_world(edit rng)
+    first = of(world.standing).last_chances.first() else continue
+    if first.to_pass is :all_of(_) or (first.is_joint() and seed % 8 != 0) { break }
+  }
+
   check_against_every_route(world)
 }
 

@@ -136,6 +136,48 @@ pub fn Route.after_missing(take self, exam: Str) -> Route {
   later
 }
 
+// Says whether she has a route that takes only the sittings that are allowed.
+pub fn Route.has_route_among(self, is_allowed: fn(Str, Date) -> Bool) -> Bool {
+  claim if result {
+    any plan: Plan {
+      is_route(@standing, plan) and every name, date in plan { is_allowed(name, date) }
+    }
+  }
+
+  claim every plan: Plan {
+    if @leads_to(plan) and (every name, date in plan { is_allowed(name, date) }) { result }
+  }
+
+  var calendar = Calendar()
+  for name, dates in @calendar {
+    invariant every done, kept in calendar {
+      is_rising(kept)
+        and every date in kept { is_open(@standing, done, date) and is_allowed(done, date) }
+    }
+
+    invariant every done, listed in @calendar {
+      every date in listed {
+        if not _rest.has(done) and is_allowed(done, date) {
+          calendar.get(done) is some(kept) and kept.has(date)
+        }
+      }
+    }
+
+    calendar[name] = dates.filter(date => is_allowed(name, date))
+  }
+
+  var route = Route { standing: @standing, calendar }
+  prove every plan: Plan {
+    if @leads_to(plan) and (every name, date in plan { is_allowed(name, date) }) {
+      route.leads_to(plan)
+    }
+  }
+
+  route.settle() catch _ { return false }
+  prove every name, date in route.sittings { is_allowed(name, date) }
+  true
+}
+
 // Returns the latest that she can leave one of this route's exams.
 pub fn Route.last_sitting(self, exam: Str) -> Date {
   proved require @sittings.has(exam), is_route(@standing, @sittings)
@@ -193,11 +235,14 @@ proof fn needs_are_shared(standing: Standing, sittings: Plan, award_day: Date) {
   }
 }
 
-// Nothing has changed, except that sittings were added or put off.
+// Nothing has changed, except that sittings were added or put off, to days in the calendar.
 spec fn Route.is_postponed(self, before: Route) -> Bool {
   identical(@standing, before.standing)
     and identical(@calendar, before.calendar)
     and is_no_later(before.sittings, @sittings)
+    and every name, date in @sittings {
+      before.sittings.get(name) == date or (@calendar.get(name) is some(dates) and dates.has(date))
+    }
 }
 
 spec fn Route.keeps_routes_of(self, before: Route) -> Bool {

@@ -69,3 +69,14 @@ test "she has no route outright only if no result would give her one" {
   expect urgency_of([Exam { ..recent, near_miss }, nursing], "2027-06-14", history)
     == :no_route_if([if_failed])
 }
+
+test "a last chance with several names ties by the first of them" {
+  // On 2027-07-04 she has to pass ethics, and either language or skills.
+  ethics = Exam { name: "ethics", sittings: days("2027-07-04") }
+  skills = Exam { ..nursing, name: "skills", sittings: days("2027-07-04 2027-10-03") }
+  late = Exam { ..nursing, sittings: days("2028-02-13") }
+  expect urgency_of([ethics, language, skills, late], "2028-06-14", [language_pass])
+    == :last_chance(day("2027-07-04"), :exam("ethics"))
+  expect urgency_of([language, ethics, skills, late], "2028-06-14", [language_pass])
+    == :last_chance(day("2027-07-04"), :any_of(["language", "skills"]))
+}
