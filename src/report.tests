@@ -189,3 +189,39 @@ test "a name can't send commands to the terminal" {
   expect page_for([language], "2027-12-31", name: "Peña\u{1b}[2J")
     .starts_with("Peña\u{fffd}[2J, on")
 }
+
+test "with a route, a sitting from which she's excused is as good as not listed" (seed: u64) {
+  var rng = random.new(seed)
+  rules = Frozen.of(worlds.draw_programme(edit rng))
+  today = worlds.one_of(edit rng, worlds.dates[..14])
+
+  // Her stay is named as the obstacle if the exam is listed after it, even on an excused day.
+  stay_ends = worlds.dates[worlds.dates.size - 1]
+  var history = worlds.draw_history(edit rng, rules, stay_ends, today)
+  if history.size > 0 and rng.below(2) == 0 { history[history.size - 1].outcome = :awaited }
+  excuses = worlds.draw_entries(edit rng, rules)
+    .filter(drawn => drawn.date > today and drawn.outcome is :excused | :absent)
+    .map(drawn => Entry { ..drawn, outcome: :excused })
+  fewer = rules.exams.map((name, exam) => Exam {
+    ..exam,
+    sittings: exam.sittings.filter(date => not excuses.has(Entry {
+      date,
+      exam: name,
+      outcome: :excused,
+    })),
+  })
+
+  nurse = Candidate { name: "Ana", stay_ends, history }
+  expected = page_on(today, nurse, Frozen.of(Programme("Nurse", rules.required, fewer))) catch _ {
+    return
+  }
+
+  found = page_on(today, Candidate { ..nurse, history: history + excuses }, rules)
+
+  // Deadlines go by the listed sittings (rule 7), and only a nurse with no route has any.
+  if expected.contains("No route") or expected.contains("One way") {
+    expect found.lines()[..6] == expected.lines()[..6]
+  } else {
+    expect found == expected
+  }
+}

@@ -104,6 +104,16 @@ pub fn Standing.new(
     every entry in history { entry.date > today or entry.outcome is not :awaited }
   }
 
+  // A sitting from which she's excused is closed to her, however far ahead it is. Whatever offers a
+  // sitting, or puts one in a route or a way, needs it to be unbarred.
+  claim if succeeds {
+    every entry in history {
+      if entry.outcome is :excused and entry.date >= today {
+        programme.exams.get(entry.exam) is some(exam) and not result.is_unbarred(exam, entry.date)
+      }
+    }
+  }
+
   // Her attempts are her passes, failures and unexcused absences, and nothing else.
   claim if succeeds {
     every name: Text {
