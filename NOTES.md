@@ -3,6 +3,10 @@
 ## Open questions about the spec
 SPEC.md is a brief, so these were decided here. The owner may want them otherwise.
 
+- **Should a deadline skip over a sitting from which she's excused?** Rule 7 goes by an exam's next
+  *listed* sitting, and the ticket on excused absences doesn't name that rule, so it's kept. An excused
+  sitting is never a deadline, but the one before it doesn't become one in its place. That could be
+  read as counting on the excused sitting (rule 16). It affects only a nurse with no route.
 - **Should a joint chance (rule 6) also name the exam whose last sitting is at stake, if that's held on
   the day too?** Passing it would make the loss harmless, but wouldn't keep the later sitting in time.
   So it isn't named, just as it isn't at a single retake's last chance.
@@ -61,6 +65,7 @@ With `--summary`:
 On any page, and within each outcome:
 
 15. A nurse who sits nothing never loses her last route on a day without a last chance.
+16. A sitting from which she's excused is never offered or counted on.
 
 ## Other rules that a user would notice
 - Apart from a joint chance, each last chance is worked out alone, so she may not be able to meet them
@@ -116,6 +121,8 @@ On any page, and within each outcome:
 - A pass that she gained stands when its prerequisite later expires.
 - A period in months ends the day before the same date in its last month, or at the end of that month
   if it has no such date.
-- Results dated after the day of the report are neither counted nor checked. The report says how many
-  there are.
+- Results dated after the day of the report are neither counted nor checked, apart from excused
+  absences. The report says how many are left out.
+- Her stay is named as what's in her way if a sitting that would do is listed after it, even one from
+  which she's excused.
 - Names of candidates and exams have to match exactly, apart from spaces around a CSV cell.

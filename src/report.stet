@@ -17,7 +17,7 @@ pub fn page(candidate: Candidate, position: Position) -> Text {
     "{candidate.name}, on {today}",
     stay_text(candidate, position.stay_ends, today),
   ]
-  left_out = candidate.history.count(entry => entry.date > today)
+  left_out = candidate.history.count(entry => not entry.counts_on(today))
   if left_out > 0 {
     lines.push("Not counted yet: {left_out.with_noun("later result", "later results")}.")
   }

@@ -142,6 +142,9 @@ test "a wait is given as the reason only if nothing else is in the way" {
   failure = [entry("2026-12-06", "language", :failed(none))]
   expect page_for([slow], "2027-12-31", failure).contains("waiting after 2026-12-06")
   expect page_for([slow], "2027-10-31", failure).contains("nothing within the stay")
+
+  excuse = entry("2027-12-05", "language", :excused)
+  expect page_for([slow], "2027-12-31", failure + [excuse]).contains("waiting after 2026-12-06")
 }
 
 test "a second pass is suggested only to a nurse who has the attempts for it" {
@@ -181,7 +184,8 @@ test "a stay that's over, and an exam that's no longer held, are given as reason
 }
 
 test "results after today are pointed out" {
-  expect page_for([language], "2027-12-31", [entry("2027-07-04", "language", :passed)])
+  history = [entry("2027-07-04", "language", :passed), entry("2027-12-05", "language", :excused)]
+  expect page_for([language], "2027-12-31", history)
     .contains("\nNot counted yet: 1 later result.\n")
 }
 

@@ -134,3 +134,20 @@ spec fn up_to(entries: [Entry], day: Date) -> [Entry] { entries.filter(entry => 
 spec fn was_gained_before(rules: Programme, entries: [Entry], name: Str, day: Date) -> Bool {
   pass_end(rules, up_to(entries, day), name) is some(end) and day <= end
 }
+
+spec fn has_sitting(excuses: [Entry], exam: Str, date: Date) -> Bool {
+  any entry in excuses { entry.exam == exam and entry.date == date }
+}
+
+spec fn is_closed_by(excuses: [Entry], entry: Entry) -> Bool {
+  entry.outcome is not :exempt(_) and has_sitting(excuses, entry.exam, entry.date)
+}
+
+// Each is for a listed sitting, and no two are for the same one.
+spec fn are_excusable(rules: Programme, excuses: [Entry]) -> Bool {
+  every at, entry in excuses {
+    rules.exams.get(entry.exam) is some(exam)
+      and exam.sittings.has(entry.date)
+      and not has_sitting(excuses[..at], entry.exam, entry.date)
+  }
+}

@@ -63,6 +63,7 @@ proof fn judged_alike(standing: Standing, first_stay: Date, earlier: [Entry], en
   require standing.remembers(earlier, entry.date), standing.follows_from(first_stay, earlier)
   require standing.progress(entry.exam).attempts == attempts_in(earlier, entry.exam)
   require every other in earlier { other.date <= entry.date }
+  require standing.excused_ahead.is_empty()
   claim standing.accepts(entry) == is_allowed(standing.programme, first_stay, earlier, entry)
 
   unfold standing.remembers(earlier, entry.date)
@@ -82,4 +83,12 @@ proof fn judged_alike(standing: Standing, first_stay: Date, earlier: [Entry], en
 
     prove any other in earlier { is_failure_in(other, entry.exam) and other.date == failed }
   }
+}
+
+proof fn closed_by_excuses(before: Standing, after: Standing, excuses: [Entry], entry: Entry) {
+  require before.excused_ahead.is_empty()
+  require identical(after, Standing { ..before, excused_ahead: after.excused_ahead })
+  require (after.excused_ahead.get(entry.exam) is some(dates) and dates.has(entry.date))
+    == has_sitting(excuses, entry.exam, entry.date)
+  claim after.accepts(entry) == (before.accepts(entry) and not is_closed_by(excuses, entry))
 }

@@ -173,8 +173,10 @@ fn Tree.choices_after(self, earlier: [Supposition], sitting: Entry) -> List<Choi
   }
 }
 
+// Later excuses are left out, or a fault in one would make this sitting seem void.
 fn Tree.standing_on(self, date: Date, choices: [Supposition]) -> Standing {
-  Standing(@programme, @stay_ends, entered(@history, choices), date)
+  so_far = entered(@history, choices).filter(entry => entry.date <= date)
+  Standing(@programme, @stay_ends, so_far, date)
 }
 
 fn supposing(earlier: [Supposition], sitting: Entry, choice: Choice) -> List<Supposition> {

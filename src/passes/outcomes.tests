@@ -25,8 +25,8 @@ fn choices_in(history: [Entry]) -> List<Text> {
   outcomes_of(history).map(outcome => outcome.choices.map(each => each.choice.name).join(" "))
 }
 
-fn complaint(history: [Entry]) -> Text {
-  _ = outcomes_of(history) catch refused { return "{refused}" }
+fn complaint(history: [Entry], today: Str = "2026-12-31") -> Text {
+  _ = outcomes_of(history, today) catch refused { return "{refused}" }
   "accepted"
 }
 
@@ -117,4 +117,14 @@ test "at most four counted results are awaited" {
   five = language.sittings[..5].map(date => Entry { date, exam: "language", outcome: :awaited })
   expect outcomes_of(five, "2026-05-09").all(outcome => outcome.choices.size == 4)
   expect complaint(five) == "5 results are awaited, and at most 4 may be"
+}
+
+test "a faulty excuse is named, and not a sound entry between it and an awaited result" {
+  history = [
+    language_awaited,
+    entry("2026-02-10", "care", :failed(none)),
+    entry("2026-08-11", "care", :excused),
+  ]
+  expect complaint(history, each("2026-03-01", "2026-12-31"))
+    == "care on 2026-08-11: no sitting is listed on that day"
 }

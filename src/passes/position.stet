@@ -178,8 +178,8 @@ fn closing_reason(standing: Standing, exam: Exam) -> Reason? {
   if refusals.size < upcoming.size { return none }
 
   // A reason that passes by itself would suggest that a later sitting is open.
-  refusal =
-    refusals.first_where(each => each is not :waiting(_) | :already_recorded) else refusals.last()
+  unrecorded = refusals.filter(each => each is not :already_recorded)
+  refusal = unrecorded.first_where(each => each is not :waiting(_)) else unrecorded.last()
   match refusal {
     some(:no_attempts_left) => :no_attempts_left
     some(:stay_ended(_)) => :nothing_within_stay

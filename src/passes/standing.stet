@@ -17,6 +17,9 @@ pub type Outcome =
 
 pub data Entry { date: Date, exam: Text, outcome: Outcome }
 
+// An absence can be excused in advance, so that counts whatever its date.
+pub fn Entry.counts_on(self, today: Date) -> Bool { @date <= today or @outcome is :excused }
+
 // An unbroken period for which an exam counts as passed.
 pub data Pass { since: Date, until: Date, is_exemption: Bool = false }
 
@@ -36,6 +39,8 @@ pub type Standing {
   pub readonly awarded: Date? = none,
   by_exam: Map<Text, Progress> = Map(),
   earned_today: List<NearMiss> = [],
+  // By exam, the sittings after today that she'll miss.
+  excused_ahead: Map<Text, Set<Date>> = Map(),
 }
   // However her history went, she has never used more attempts than an exam allows.
   claim every name, progress in @by_exam {
@@ -83,8 +88,9 @@ pub RefusedEntry is Shown {
 }
 
 // Works out a candidate's standing at the end of `today`. `stay_ends` is the last day of the stay
-// that she was first given. Her history can be in any order, and entries after today are left out.
-// It fails at the earliest entry that the rules don't allow, since all that follows may rest on it.
+// that she was first given. Her history can be in any order, and entries after today are left out,
+// apart from excused absences. It fails at the earliest entry that the rules don't allow, since all
+// that follows may rest on it.
 pub fn Standing.new(
   programme: Frozen<Programme>,
   stay_ends: Date,
@@ -96,7 +102,9 @@ pub fn Standing.new(
   }
 
   // A history is accepted exactly when the rules allow each of its entries.
-  claim succeeds == are_allowed(programme, stay_ends, in_order(history, today))
+  claim succeeds
+    == (are_allowed(programme, stay_ends, in_order(history, today))
+      and are_excusable(programme, excuses_after(history, today)))
 
   // A result that's awaited is never taken for a pass, a failure or a sitting that she didn't
   // enter.
@@ -138,7 +146,9 @@ pub fn Standing.new(
   claim if succeeds {
     every entry: Entry {
       if entry.date >= today {
-        result.accepts(entry) == is_allowed(programme, stay_ends, in_order(history, today), entry)
+        result.accepts(entry)
+          == (is_allowed(programme, stay_ends, in_order(history, today), entry)
+            and not is_closed_by(excuses_after(history, today), entry))
       }
     }
   }
@@ -148,6 +158,7 @@ pub fn Standing.new(
   for at, entry in entries {
     invariant standing.has_no_pass_after(entries.get(at)?.date else today)
     invariant identical(standing.programme, programme) and standing.today == today
+    invariant standing.excused_ahead.is_empty()
     invariant every name: Text {
       standing.progress(name).attempts == attempts_in(entries[..at], name)
     }
@@ -184,7 +195,65 @@ pub fn Standing.new(
     judged_alike(standing, stay_ends, entries, entry)
   }
 
+  excuses = excuses_after(history, today)
+  spec unexcused = standing
+  standing.excused_ahead = excused_sittings(programme, excuses)
+  prove every entry: Entry {
+    standing.accepts(entry) == (unexcused.accepts(entry) and not is_closed_by(excuses, entry))
+  } by {
+    closed_by_excuses(unexcused, standing, excuses, entry)
+  }
+
   standing
+}
+
+fn excuses_after(history: [Entry], today: Date) -> List<Entry> {
+  claim every entry in result {
+    entry.date > today and entry.outcome is :excused and history.has(entry)
+  }
+
+  claim every entry in history {
+    if entry.date > today and entry.outcome is :excused { result.has(entry) }
+  }
+
+  claim is_permutation(
+    result,
+    history.filter(entry => entry.date > today and entry.outcome is :excused),
+  )
+
+  history
+    .filter(entry => entry.date > today and entry.outcome is :excused)
+    .sorted_by(entry => order(entry))
+}
+
+// Fails at the first excuse that isn't for a listed sitting of its own.
+fn excused_sittings(rules: Programme, excuses: [Entry]) -> Map<Text, Set<Date>> {
+  claim succeeds == are_excusable(rules, excuses)
+  claim if succeeds {
+    every name: Text {
+      every date: Date {
+        (result.get(name) is some(dates) and dates.has(date)) == has_sitting(excuses, name, date)
+      }
+    }
+  }
+
+  var sittings = Map<Text, Set<Date>>()
+  for at, entry in excuses {
+    invariant are_excusable(rules, excuses[..at])
+    invariant every name: Text {
+      every date: Date {
+        (sittings.get(name) is some(dates) and dates.has(date))
+          == has_sitting(excuses[..at], name, date)
+      }
+    }
+
+    exam = rules.exams.get(entry.exam) else fail RefusedEntry { entry, reason: :unknown_exam }
+    if not exam.sittings.has(entry.date) { fail RefusedEntry { entry, reason: :no_such_sitting } }
+    edit dates = sittings.get_or_insert(entry.exam, Set())
+    if not dates.add(entry.date) { fail RefusedEntry { entry, reason: :already_recorded } }
+  }
+
+  sittings
 }
 
 // Returns the entries through `today`, in the order in which they take effect.
@@ -253,12 +322,18 @@ pub fn Standing.has_attempt_left(self, exam: Exam) -> Bool {
   @progress(exam.name).attempts < limit
 }
 
+// Says whether a sitting has a result or an absence. `date` can't be before her last entry.
+fn Standing.is_recorded(self, exam: Str, date: Date) -> Bool {
+  @progress(exam).last_sitting == date
+    or (@excused_ahead.get(exam) is some(dates) and dates.has(date))
+}
+
 // Says why she may not sit an exam on a day, whatever passes she holds by then.
 internal fn Standing.bar(self, exam: Exam, date: Date) -> Refusal? {
   claim (result is none) == @is_unbarred(exam, date)
 
   progress = @progress(exam.name)
-  if progress.last_sitting == date { return :already_recorded }
+  if @is_recorded(exam.name, date) { return :already_recorded }
   if not @has_attempt_left(exam) { return :no_attempts_left }
   if date > @stay_ends { return :stay_ended(@stay_ends) }
   if progress.last_failure is some(failed) and time.days_between(failed, date) < exam.wait_days {
@@ -303,7 +378,7 @@ fn Standing.entry_refusal(self, exam: Exam, entry: Entry) -> Refusal? {
     // It costs nothing, so it doesn't matter whether she could have sat.
     :excused => {
       if not exam.sittings.has(entry.date) { return :no_such_sitting }
-      if @progress(exam.name).last_sitting == entry.date { :already_recorded } else { none }
+      if @is_recorded(exam.name, entry.date) { :already_recorded } else { none }
     }
     :exempt(until) => if until is some(last) and last < entry.date {
       :ends_before_granted
@@ -535,7 +610,7 @@ spec fn Standing.accepts(self, entry: Entry) -> Bool {
   exam = @programme.exams.get(entry.exam) else return false
   match entry.outcome {
     :passed | :failed(_) | :absent => @may_sit(exam, entry.date)
-    :excused => exam.sittings.has(entry.date) and @progress(entry.exam).last_sitting != entry.date
+    :excused => exam.sittings.has(entry.date) and not @is_recorded(entry.exam, entry.date)
     :exempt(until) => entry.date <= (until else entry.date)
     :awaited => false
   }
@@ -550,7 +625,7 @@ pub spec fn Standing.may_sit(self, exam: Exam, date: Date) -> Bool {
 pub spec fn Standing.is_unbarred(self, exam: Exam, date: Date) -> Bool {
   progress = @progress(exam.name)
   date <= @stay_ends
-    and progress.last_sitting != date
+    and not @is_recorded(exam.name, date)
     and (if exam.attempt_limit is some(limit) { progress.attempts < limit } else { true })
     and (if progress.last_failure is some(failed) {
       time.epoch_day(date) >= time.epoch_day(failed) + exam.wait_days

@@ -162,6 +162,29 @@ test "entries after today are left out" {
   expect after([language_pass], "2025-07-01").progress("language").attempts == 1
 }
 
+test "an absence that's excused in advance closes just its sitting, and uses no attempt" {
+  standing = after([entry("2026-07-01", "ethics", :excused)], "2026-01-01")
+  expect standing.open_sittings(ethics) == days("2026-06-30 2027-12-31")
+  expect standing.refusal(ethics, day("2026-07-01")) == :already_recorded
+  expect standing.refusal(language, day("2026-07-01")) is none
+  expect standing.progress("ethics").attempts == 0
+}
+
+test "an excused absence is checked whatever its date, and other later entries aren't" {
+  today = each("2026-01-01", "2026-07-01", "2026-12-31")
+  excuse = entry("2026-07-01", "ethics", :excused)
+  for (other, expected) in [
+    (Entry { ..excuse, exam: "law" }, Refusal.unknown_exam),
+    (Entry { ..excuse, date: day("2026-07-02") }, Refusal.no_such_sitting),
+    (excuse, Refusal.already_recorded),
+  ] {
+    expect after([excuse, other], today) fails RefusedEntry { entry: other, reason: expected }
+  }
+
+  expect after([excuse, Entry { ..excuse, outcome: :passed }], "2026-06-30").progress("ethics")
+    == Progress {}
+}
+
 test "a standing holds only facts, so it refuses an awaited result once that counts" {
   history = [entry("2025-07-01", "language", :awaited)]
   expect after(history, "2025-06-30").progress("language") == Progress {}
