@@ -937,3 +937,63 @@ test "an absence that's excused in advance counts in a summary, and is checked" 
       == CommandResult { exit_code: 1, stdout: "{expected}\n", stderr }
   })
 }
+
+test "a sitting whose pass would expire too soon is marked too early" with scenarios {
+  programme = """
+    \{"qualification": "Nurse", "required": ["Nursing"], "exams": [
+      \{"name": "N3", "valid_months": 12, "attempt_limit": 2,
+        "sittings": ["2026-07-05", "2027-01-10", "2027-07-04"]},
+      \{"name": "Nursing", "prerequisites": ["N3"], "sittings": ["2028-02-13"]}]}
+    """
+  candidates = "Ana,2028-06-14\nBea,2028-06-14\nCora,2028-06-14"
+  results = """
+    Ana,2026-07-05,N3,passed,,
+    Cora,2026-07-05,N3,awaited,,
+    """
+  pages = """
+    Ana, on 2027-01-09
+    The stay ends on 2028-06-14.
+      Exam     Pass                      Attempts  May sit next
+      N3       valid through 2027-07-04  1 of 2    2027-01-10 (too early)
+      Nursing  none                      0         needs N3
+    Still to pass for Nurse, with the sittings that are in time:
+      N3       2027-07-04
+      Nursing  2028-02-13
+    Last chances:
+      2027-07-04  N3       after this, the N3 pass ends on 2027-07-04, and no sitting of N3 is listed that would do
+      2028-02-13  Nursing  after this, no sitting of Nursing is listed that would do
+
+    Bea, on 2027-01-09
+    The stay ends on 2028-06-14.
+      Exam     Pass  Attempts  May sit next
+      N3       none  0 of 2    2027-01-10 (too early)
+      Nursing  none  0         needs N3
+    Still to pass for Nurse, with the sittings that are in time:
+      N3       2027-07-04
+      Nursing  2028-02-13
+    Last chances:
+      2027-07-04  N3       after this, no sitting of N3 is listed that would do
+      2028-02-13  Nursing  after this, no sitting of Nursing is listed that would do
+
+    Cora, on 2027-01-09
+    The stay ends on 2028-06-14.
+      Exam     Pass                  Attempts  May sit next
+      N3       none, result awaited  1 of 2    2027-01-10 (too early)
+      Nursing  none                  0         needs N3
+    If N3 on 2026-07-05 is passed:
+      Still to pass for Nurse, with the sittings that are in time:
+        N3       2027-07-04
+        Nursing  2028-02-13
+      Last chances:
+        2027-07-04  N3       after this, the N3 pass ends on 2027-07-04, and no sitting of N3 is listed that would do
+        2028-02-13  Nursing  after this, no sitting of Nursing is listed that would do
+    If N3 on 2026-07-05 is failed:
+      Still to pass for Nurse, with the sittings that are in time:
+        N3       2027-07-04
+        Nursing  2028-02-13
+      Last chances:
+        2027-07-04  N3       after this, no sitting of N3 is listed that would do
+        2028-02-13  Nursing  after this, no sitting of Nursing is listed that would do
+    """
+  expect_on("2027-01-09", programme, candidates, results, CommandResult { stdout: "{pages}\n" })
+}
