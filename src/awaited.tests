@@ -134,6 +134,20 @@ fn cells(row: Str) -> List<Text> {
   row.split_text("  ").filter(cell => not cell.is_blank()).map(cell => "{cell.trim()}")
 }
 
+// Says whether a page with nothing awaited has this exam as still to pass.
+fn is_still_to_pass(page: [Text], exam: Str) -> Bool {
+  page[top_size..].any(line => line.starts_with("  {exam}  "))
+}
+
+// Says whether it has this sitting among those in time, in a way, or as a last chance or deadline.
+fn lists(page: [Text], exam: Str, date: Date) -> Bool {
+  page[top_size..].any(line => {
+    [first, second, ..] = cells(line) else return false
+    (first == exam and second.contains("{date}"))
+      or (first == "{date}" and second.words().has(exam))
+  })
+}
+
 test "the top of her page says all that no result takes back, and no more" (seed: u64) {
   var rng = random.new(seed)
   world = draw_accepted(edit rng)
@@ -168,7 +182,9 @@ test "the top of her page says all that no result takes back, and no more" (seed
       is_retake = rows.all(((nurse, _)) => nurse.has_valid_pass(exam.name, date))
       is_voluntary = rows.all(((_, row)) => row[3].ends_with("(voluntary)"))
       mark = if not is_retake { "" } else if is_voluntary { " (voluntary)" } else { " (renewal)" }
-      expect next == "{date}{mark}"
+      is_too_early = laters.any(((_, later)) => is_still_to_pass(later, exam.name))
+        and not laters.any(((_, later)) => lists(later, exam.name, date))
+      expect next == if is_too_early { "{date} (too early)" } else { "{date}{mark}" }
     } else {
       reason = rows[0].1[3]
       expect next

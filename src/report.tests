@@ -45,13 +45,17 @@ test "a retake that she can't qualify without isn't called voluntary" {
   expect text.contains("1 of 3    2027-07-04 (renewal)\n")
 }
 
-// Says whether she'd be qualified, or have a route, if this exam were never held again.
-fn can_do_without(nurse: Candidate, standing: Standing, name: Str) -> Bool {
+// Says whether she'd be qualified, or have a route, if this exam were only held again on these
+// days.
+fn can_do_with(nurse: Candidate, standing: Standing, name: Str, kept: [Date]) -> Bool {
   today = standing.today
   exams = standing.programme.exams.map((_, exam) => Exam {
     ..exam,
     sittings: exam.sittings.filter(
-      date => exam.name != name or date < today or standing.progress(name).last_sitting == date
+      date => exam.name != name
+        or date < today
+        or standing.progress(name).last_sitting == date
+        or kept.has(date)
     ),
   })
 
@@ -59,7 +63,9 @@ fn can_do_without(nurse: Candidate, standing: Standing, name: Str) -> Bool {
   outlook.of(Standing(rules, nurse.stay_ends, nurse.history, today)).prospect is not :off_course(_)
 }
 
-test "a retake is called voluntary exactly when she can do without it" (seed: u64) {
+test "a sitting is too early if she needs another, and else voluntary if she can do without it" (
+  seed: u64,
+) {
   var rng = random.new(seed)
   rules = Frozen.of(worlds.draw_programme(edit rng))
   today = worlds.one_of(edit rng, worlds.dates[..20])
@@ -70,10 +76,14 @@ test "a retake is called voluntary exactly when she can do without it" (seed: u6
   lines = page_on(today, nurse, rules).lines()
   for name, exam in rules.exams {
     row = lines.first_where(line => line.starts_with("  {name} ")) else panic("each exam has a row")
-    is_retake =
-      standing.open_sittings(exam).first() is some(date) and standing.has_valid_pass(name, date)
+    next = standing.open_sittings(exam).first()
+    is_too_early = next is some(date)
+      and can_do_with(nurse, standing, name, exam.sittings)
+      and not can_do_with(nurse, standing, name, [date])
+    is_retake = next is some(date) and standing.has_valid_pass(name, date) and not is_too_early
     is_needless =
-      standing.has_valid_pass(name, periods.for_good) or can_do_without(nurse, standing, name)
+      standing.has_valid_pass(name, periods.for_good) or can_do_with(nurse, standing, name, [])
+    expect row.ends_with("(too early)") == is_too_early
     expect row.ends_with("(voluntary)") == (is_retake and is_needless)
     expect row.ends_with("(renewal)") == (is_retake and not is_needless)
   }
