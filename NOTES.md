@@ -111,8 +111,10 @@ On any page, and within each outcome:
   and then its failures. So a near miss today extends a pass that she has yet to gain today, and her
   routes allow for that.
 - In these rules, a voluntary retake is any sitting of an exam in which she still has a valid pass.
-  That includes one that the report marks "(renewal)", as it does if all her routes need that exam,
-  or if she has no route and the pass will expire.
+  That includes one that the report marks "(too early)" or "(renewal)". It's a renewal if all her routes
+  need that exam and it's in time, or if she has no route and the pass will expire.
+- While a result is awaited, "(too early)" can also mark a sitting that's too late: the first that every
+  outcome allows may come after all that are in time in one of them.
 - A failed voluntary retake uses an attempt and starts the wait. A passed one renews the pass, unless
   the one that she holds lasts longer.
 - A programme is refused if a near miss would extend neither the stay nor another exam's pass.

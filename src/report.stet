@@ -68,7 +68,9 @@ fn pass_text(held: SurePass?, today: Date) -> Text {
 fn next_text(next: Next) -> Text {
   match next {
     :sitting(date, none) => "{date}"
-    :sitting(date, some(retake)) => "{date} ({retake.name})"
+    :sitting(date, some(:too_early)) => "{date} (too early)"
+    :sitting(date, some(:voluntary)) => "{date} (voluntary)"
+    :sitting(date, some(:renewal)) => "{date} (renewal)"
     :closed(:no_attempts_left) => "no attempts left"
     :closed(:nothing_within_stay) => "nothing within the stay"
     :closed(:waiting(failed_on)) => "waiting after {failed_on}"

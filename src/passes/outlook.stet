@@ -35,6 +35,21 @@ pub data LastChance { date: Date, to_pass: ToPass, loss: Loss }
 
 pub data Outlook { prospect: Prospect, last_chances: List<LastChance> = [] }
 
+internal fn Outlook.is_still_to_pass(self, exam: Str) -> Bool {
+  @prospect is :on_course(stages) and stages.any(stage => stage.exam == exam)
+}
+
+// Says whether the sitting is among those in time, in a way, or a last chance or a deadline.
+internal fn Outlook.lists(self, exam: Str, date: Date) -> Bool {
+  @last_chances.any(chance => chance.date == date and chance.to_pass.names().has(exam))
+    or match @prospect {
+      :on_course(stages) => stages.any(stage => stage.exam == exam and stage.sittings.has(date))
+      :off_course(:needs_repeats(way)) =>
+        way.any(sitting => sitting.exam == exam and sitting.date == date)
+      :off_course(_) | :qualified(_) => false
+    }
+}
+
 // The last chances are in order of date. They suppose that she passes when she sits, so each new
 // failure, with its wait and its attempt, can change them.
 pub fn of(standing: Standing) -> Outlook {

@@ -28,12 +28,11 @@ pub data ExamPosition {
 // It may have expired. It has no first day, since that may depend on a result.
 pub data SurePass { until: Date, is_exemption: Bool }
 
-pub type Next =
-  | sitting(date: Date, retake: Retake?)  // It's a retake if she'd hold the pass in every outcome.
-  | closed(Reason)
-  | depends_on_result
+pub type Next = sitting(date: Date, mark: Mark?) | closed(Reason) | depends_on_result
 
-pub type Retake = voluntary | renewal
+// A sitting is too early if its exam is still to pass, but it isn't in time. Otherwise it's marked
+// only if it's a retake, at which she'd hold the pass in every outcome.
+pub type Mark = too_early | voluntary | renewal
 
 // Why no sitting of an exam is open to her.
 pub type Reason =
@@ -142,7 +141,7 @@ fn next_sitting(possible: [PossibleOutcome], exam: Exam) -> Next {
   first = possible[0].standing_if_so
   open = first.open_sittings(exam)
   if open.first_where(date => is_always_open(possible, exam, date)) is some(date) {
-    return :sitting(date, retake_on(possible, exam.name, date))
+    return :sitting(date, mark_on(possible, exam.name, date))
   }
 
   reason = closing_reason(first, exam) else return :depends_on_result
@@ -157,7 +156,12 @@ fn is_always_open(possible: [PossibleOutcome], exam: Exam, date: Date) -> Bool {
   possible.all(each => each.standing_if_so.refusal(exam, date) is none)
 }
 
-fn retake_on(possible: [PossibleOutcome], exam: Str, date: Date) -> Retake? {
+fn mark_on(possible: [PossibleOutcome], exam: Str, date: Date) -> Mark? {
+  if possible.any(each => each.outlook_if_so.is_still_to_pass(exam))
+      and not possible.any(each => each.outlook_if_so.lists(exam, date)) {
+    return :too_early
+  }
+
   if not possible.all(each => each.standing_if_so.has_valid_pass(exam, date)) { return none }
   if possible.any(each => may_be_needed(each, exam)) { :renewal } else { :voluntary }
 }
@@ -166,7 +170,7 @@ fn retake_on(possible: [PossibleOutcome], exam: Str, date: Date) -> Retake? {
 fn may_be_needed(outcome: PossibleOutcome, exam: Str) -> Bool {
   match outcome.outlook_if_so.prospect {
     :qualified(_) => false
-    :on_course(stages) => stages.any(stage => stage.exam == exam)
+    :on_course(_) => outcome.outlook_if_so.is_still_to_pass(exam)
     :off_course(_) => not outcome.standing_if_so.has_valid_pass(exam, periods.for_good)
   }
 }
