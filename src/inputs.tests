@@ -88,3 +88,55 @@ test "a file with no heading is refused" {
 
   expect history("", "candidate, date, exam, result, missed_by, until, notes").is_empty()
 }
+
+type Note = blank | plain | quoted | ditto | opened | closed | broken | broken_by_cr
+
+table note_text(note: Note) -> Str {
+  :blank        => ""
+  :plain        => "by post"
+  :quoted       => `"late, and ""ill"""`
+  :ditto        => `"`
+  :opened       => `"by post`
+  :closed       => `by post"`
+  :broken       => "\"by\npost\""
+  :broken_by_cr => "\"by\rpost\""
+}
+
+// Returns how many rows are read from a candidates' or a results' file.
+fn rows_read(text: Str, is_results: Bool) -> Int {
+  if not is_results { return read_candidates(text).size }
+  var candidates = read_candidates("candidate,stay_ends\nAna,2028-06-14\n")
+  add_results(edit candidates, text)
+  candidates["Ana"].history.size
+}
+
+test "every line is read, or else the first that can't be a row by itself is named" (
+  top: Note,
+  notes: List<Note>,
+  is_results: Bool,
+  is_crlf: Bool,
+  has_mark: Bool,
+) {
+  all_notes = [top] + notes
+  var text: Text = if has_mark { "\u{feff}" } else { "" }
+  for at, note in all_notes {
+    cells: Text = match (at, is_results) {
+      (0, true) => "candidate,date,exam,result,missed_by,until"
+      (0, false) => "candidate,stay_ends"
+      (_, true) => "Ana,2026-01-01,N3,passed,,"
+      (_, false) => "nurse {at},2028-06-14"
+    }
+
+    text.add("{note_text(note)},{cells}" + if is_crlf { "\r\n" } else { "\n" })
+  }
+
+  fault = all_notes.find_where(note => note is not :blank | :plain | :quoted)
+  count = rows_read(text, is_results) catch e {
+    expect fault is some(at)
+      and (e.message.starts_with("line {at + 1}: ")
+        or (all_notes[at] is :closed and e.message.contains("on line {at + 1}")))
+    return
+  }
+
+  expect fault is none and count == notes.size
+}
