@@ -78,6 +78,7 @@ fn outcome(row: ResultRow, line: Int) -> Outcome {
 
 // Returns each row with the number of its line.
 fn rows<T: csv.Csv + Owned>(text: Str) -> List<(Int, T)> {
+  require_one_line_per_row(text)
   var reader = csv.named_reader(text, ',') catch e { fail Invalid { message: "{e}" } }
   require_columns(reader.names, csv.column_names<T>())
 
@@ -91,6 +92,20 @@ fn rows<T: csv.Csv + Owned>(text: Str) -> List<(Int, T)> {
   }
 
   found
+}
+
+// CSV takes all that's between two stray quotes, such as ditto marks, for one cell. The rows that
+// it swallowed would be lost without a word.
+fn require_one_line_per_row(text: Str) {
+  var reader = csv.line_reader(',')
+  reader.max_row_bytes = Size.largest()  // Or a long line would end the check.
+  for at, line in text.lines() {
+    step = reader.add_line(line)
+    if step is :invalid(_) { return }  // Reading the rows says what's wrong.
+    if reader.is_mid_row() or line.has('\r') {
+      fail on_line(at + 1, "a quoted cell has to end on the line where it begins")
+    }
+  }
 }
 
 // Decoding a row checks this too, but a file that's empty, or has one result and no heading, has no

@@ -140,3 +140,11 @@ test "every line is read, or else the first that can't be a row by itself is nam
 
   expect fault is none and count == notes.size
 }
+
+test "a long note doesn't hide the ditto marks after it" {
+  row = "Ana,2026-01-01,N3,passed,,,"
+  lines = "{row}{"x".repeat(2_000_000)}\n{row}\"\n{row}\""
+  expect history(lines, "candidate,date,exam,result,missed_by,until,note") fails Invalid {
+    message: "line 3: a quoted cell has to end on the line where it begins",
+  }
+}
