@@ -66,6 +66,20 @@ test "a retake is voluntary only if it is in every outcome" {
     == :sitting(day("2027-12-05"), none)
 }
 
+test "a sitting that's too early if she has passed isn't marked if she may need it for a way" {
+  // If she has failed, she needs language in July for skills, and again in 2028 for the award.
+  short = Exam { ..language, valid_months: 12, sittings: days("2026-12-06 2027-07-04 2028-12-03") }
+  skills = Exam { ..nursing, name: "skills", sittings: days("2027-10-03") }
+  late = Exam { name: "nursing", sittings: days("2029-02-18") }
+  expect position_of([short, skills, late], [language_awaited], "2029-06-14").exams[0].next
+    == :sitting(day("2027-07-04"), none)
+
+  // With two attempts, there's no such way.
+  twice = Exam { ..short, attempt_limit: 2 }
+  expect position_of([twice, skills, late], [language_awaited], "2029-06-14").exams[0].next
+    == :sitting(day("2027-07-04"), :too_early)
+}
+
 test "a reason is given only if every outcome gives it" {
   expect position_of([language, nursing], [language_awaited]).exams[1].next == :depends_on_result
   expect position_of([Exam { ..language, attempt_limit: 1 }], [language_awaited]).exams[0].next
