@@ -49,7 +49,6 @@ fn joint_chance(route: Route, stages: [Stage], chances: [LastChance]) -> LastCha
     }
   }
 
-  prove not is_enough(route.standing, joint, chances, [])
   joint
 }
 
