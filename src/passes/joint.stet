@@ -63,22 +63,11 @@ fn stakes_of(standing: Standing, stages: [Stage]) -> List<Stake> {
   claim result.size == stages.size + 1
     and every at, stage in stages { is_last_of(result[at + 1], stage) }
 
-  var stakes: List<Stake> = [:any_route]
-  for at, stage in stages {
-    invariant every stake in stakes {
-      is_hers(standing, stake) and can_keep_until(standing, stake, standing.today)
-    }
+  [Stake.any_route] + stages.map(stage => last_sitting_of(stage))
+}
 
-    invariant stakes.size == at + 1
-      and every done in 0..at { is_last_of(stakes[done + 1], stages[done]) }
-
-    last = stage.sittings.last() else panic("a stage has a sitting")
-    prove is_in_time(standing, stage.exam, last)
-    prove can_keep_until(standing, :sittings_from(stage.exam, last), standing.today)
-    stakes.push(:sittings_from(stage.exam, last))
-  }
-
-  stakes
+fn last_sitting_of(stage: Stage) -> Stake {
+  :sittings_from(stage.exam, stage.sittings.last() else panic("a stage has a sitting"))
 }
 
 // Looks no further than the day of her earliest last chance.
@@ -173,7 +162,8 @@ fn ways_to_keep(route: Route, skip: Skip, stake: Stake) -> ToPass {
   enough = exams.filter(name => keeps(route, skip, stake, [name]))
   if not enough.is_empty() { return :any_of(enough) }
 
-  // All of them together would do, since she had lost nothing by the day before.
+  // All of them together would do, since she had lost nothing by the day before. Each that she can
+  // spare is left out in turn.
   var needed = copy exams
   for name in exams {
     invariant can_keep(route.standing, skip, stake, needed)
