@@ -1,19 +1,5 @@
 # Notes
 
-## Open questions about the spec
-SPEC.md is a brief, so these were decided here. The owner may want them otherwise.
-
-- **Should a deadline skip over a sitting from which she's excused?** Rule 7 goes by an exam's next
-  *listed* sitting, and the ticket on excused absences doesn't name that rule, so it's kept. An excused
-  sitting is never a deadline, but the one before it doesn't become one in its place. That could be
-  read as counting on the excused sitting (rule 16). It affects only a nurse with no route.
-- **Should a joint chance (rule 6) also name the exam whose last sitting is at stake, if that's held on
-  the day too?** Passing it would make the loss harmless, but wouldn't keep the later sitting in time.
-  So it isn't named, just as it isn't at a single retake's last chance.
-- **Is she supposed to pass her other last chances on a joint chance's day?** They're supposed to be
-  open to her, but not sure to be passed. So if two retakes share a day with Nursing's first last
-  chance, she's warned that she needs one of them to keep next year's Nursing open, as rule 6 asks.
-
 ## Rules that must always hold
 1. A nurse is qualified only if all her required passes were valid on the same day. She is qualified
    from the first such day, and it's never taken back.
@@ -29,17 +15,14 @@ SPEC.md is a brief, so these were decided here. The owner may want them otherwis
    chance is still in time, if she passes her other exams in time too. If she lets it go by, she has
    to retake the passes that it names, or else has no route left. If a retake, or an exam that leads
    to it, can't wait until she has let that sitting go by, it has a last chance of its own, which
-   says what she gives up without it. Sittings that could stand in for each other share a *joint
-   chance*. She has at most one, on the first day that would cost her every route, or the last sitting
-   in time of an exam that's still to pass, if she let all but her last chances go by. That's looked
-   for only through the day of her earliest other last chance, so such a day may show only once an
-   earlier last chance has gone by.
+   says what she gives up without it.
 7. A nurse with no route is told so, or is shown a way (rule 9). She gets "Deadlines (meeting them may
    not be enough)" in place of "Last chances", since they don't promise that she can qualify. They
    are exactly the sittings that she may take as things stand, in an exam in which she has no valid
    pass, after which something ends before that exam's next listed sitting. That's her stay, or else
    a pass that's the exam's prerequisite or is required along with it. An exam's final listed
-   sitting is never one, since its next isn't known.
+   sitting is never one, since its next isn't known. The next listed sitting is used even if she's
+   excused from it, so the one before an excused sitting doesn't become a deadline in its place.
 8. Until she's qualified, a nurse with no attempts left at an exam that she lacks is always told so,
    whatever else is in her way. Of several, the first in the programme is named. She *lacks* an exam
    if she has no valid pass in it today, and it's either required or a prerequisite of an exam that
@@ -64,14 +47,24 @@ With `--summary`:
 
 On any page, and within each outcome:
 
-15. A nurse who sits nothing never loses her last route on a day without a last chance.
-16. A sitting from which she's excused is never offered or counted on.
+15. A nurse who sits nothing never loses her last route on a day without a last chance. So sittings
+    that could stand in for each other share a *joint chance*. She has at most one, on the first day
+    that would cost her every route, or the last sitting in time of an exam that's still to pass, if
+    she let all but her last chances go by. That's looked for only through the day of her earliest
+    other last chance, so such a day may show only once an earlier last chance has gone by.
+16. A sitting from which she's excused is never offered, is on no route or way, and is no last chance
+    or deadline. It's still a listed sitting, so her deadlines go by its date (rule 7). Her stay is
+    likewise named as what's in her way if a sitting that would do is listed after it, excused or not.
 
 ## Other rules that a user would notice
 - Apart from a joint chance, each last chance is worked out alone, so she may not be able to meet them
   all together.
 - A joint chance goes by her routes, so it doesn't name an exam that would help only if she passed it
-  that day and again later.
+  that day and again later. Nor does it name the exam whose last sitting is at stake, even if that's
+  held on the day, just as a single retake's last chance doesn't.
+- Her other last chances on a joint chance's day are taken as open to her, not as passed. So if two
+  retakes share a day with Nursing's first last chance, she's still warned that she needs one of them
+  to keep next year's Nursing open.
 - If a nurse has no route in several outcomes but not in all, her summary line names the last on her
   page. If several outcomes' last chances tie by date and first name, it shows the first.
 - A near miss earns nothing while she holds that exam's pass, even on a renewal that she needs. Need
@@ -125,6 +118,4 @@ On any page, and within each outcome:
   if it has no such date.
 - Results dated after the day of the report are neither counted nor checked, apart from excused
   absences. The report says how many are left out.
-- Her stay is named as what's in her way if a sitting that would do is listed after it, even one from
-  which she's excused.
 - Names of candidates and exams have to match exactly, apart from spaces around a CSV cell.
