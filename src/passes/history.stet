@@ -1,5 +1,6 @@
-// The terms in which `Standing.new` is specified. Each reads only the programme and a list of
-// entries, in the order in which they take effect.
+// The terms in which `Standing.new` and `Standing.record` are specified. Those that take a list of
+// entries have it in the order in which they take effect. The terms for a whole history come first,
+// and then those for a standing and one more entry.
 part of standing
 
 spec fn attempts_in(entries: [Entry], exam: Str) -> Int {
@@ -150,4 +151,117 @@ spec fn are_excusable(rules: Programme, excuses: [Entry]) -> Bool {
       and exam.sittings.has(entry.date)
       and not has_sitting(excuses[..at], entry.exam, entry.date)
   }
+}
+
+spec fn is_attempt(outcome: Outcome) -> Bool { outcome is :passed | :failed(_) | :absent }
+
+// The last day of the pass that an entry gives, if it gives one.
+spec fn term_end(exam: Exam, entry: Entry) -> Date? {
+  match entry.outcome {
+    :passed => exam.pass_valid_until(entry.date)
+    :exempt(until) => until else periods.for_good
+    :failed(_) | :absent | :excused | :awaited => none
+  }
+}
+
+spec fn Standing.honours(self, entry: Entry) -> Bool {
+  if @programme.exams.get(entry.exam) is some(exam) and term_end(exam, entry) is some(end) {
+    @progress(entry.exam).pass is some(pass) and pass.until >= end
+  } else {
+    true
+  }
+}
+
+spec fn Standing.has_no_pass_after(self, date: Date) -> Bool {
+  every name: Text {
+    if @progress(name).pass is some(pass) { pass.since <= date }
+  }
+}
+
+spec fn Standing.holds_all_on(self, date: Date) -> Bool {
+  every name in @programme.required {
+    @by_exam.get(name) is some(progress)
+      and progress.pass is some(pass)
+      and pass.since <= date <= pass.until
+  }
+}
+
+// An excused absence needs only a listed sitting with no entry, and an exemption only a term.
+spec fn Standing.accepts(self, entry: Entry) -> Bool {
+  exam = @programme.exams.get(entry.exam) else return false
+  match entry.outcome {
+    :passed | :failed(_) | :absent => @may_sit(exam, entry.date)
+    :excused => exam.sittings.has(entry.date) and not @is_recorded(entry.exam, entry.date)
+    :exempt(until) => entry.date <= (until else entry.date)
+    :awaited => false
+  }
+}
+
+pub spec fn Standing.may_sit(self, exam: Exam, date: Date) -> Bool {
+  exam.sittings.has(date) and @is_unbarred(exam, date) and every name in exam.prerequisites {
+    @progress(name).pass is some(pass) and pass.since < date <= pass.until
+  }
+}
+
+pub spec fn Standing.is_unbarred(self, exam: Exam, date: Date) -> Bool {
+  progress = @progress(exam.name)
+  date <= @stay_ends
+    and not @is_recorded(exam.name, date)
+    and (if exam.attempt_limit is some(limit) { progress.attempts < limit } else { true })
+    and (if progress.last_failure is some(failed) {
+      time.epoch_day(date) >= time.epoch_day(failed) + exam.wait_days
+    } else {
+      true
+    })
+}
+
+// The extension that an entry should earn: she narrowly failed an exam in which she had no valid
+// pass, no later than the day of her award, and hasn't yet earned it as often as she can.
+spec fn Standing.extension_due(self, entry: Entry) -> NearMiss? {
+  progress = @progress(entry.exam)
+  if entry.outcome is :failed(some(points))
+      and @programme.exams.get(entry.exam) is some(exam)
+      and exam.near_miss is some(rule)
+      and points <= rule.within_points
+      and progress.extensions < rule.times
+      and not (progress.pass is some(pass) and pass.until >= entry.date)
+      and entry.date <= (@awarded else entry.date) {
+    rule
+  } else {
+    none
+  }
+}
+
+spec fn stay_after(stay_ends: Date, earned: NearMiss?) -> Date {
+  if earned is some(rule) and rule.extends_stay {
+    periods.extended(stay_ends, rule.months)
+  } else {
+    stay_ends
+  }
+}
+
+// An extension on `date` lengthens just the passes that it names, and only if they're still valid.
+spec fn pass_after(held: Pass?, exam: Str, date: Date, earned: NearMiss?) -> Pass? {
+  if earned is some(rule)
+      and rule.extends_passes.has(exam)
+      and held is some(pass)
+      and pass.until >= date {
+    Pass { ..pass, until: periods.extended(pass.until, rule.months) }
+  } else {
+    held
+  }
+}
+
+spec fn is_extended(
+  before: Progress,
+  after: Progress,
+  exam: Str,
+  rule: NearMiss,
+  entry: Entry,
+) -> Bool {
+  after.pass == pass_after(before.pass, exam, entry.date, rule)
+    and after.extensions == before.extensions + (if exam == entry.exam { 1 } else { 0 })
+    and after.attempts == before.attempts
+    and after.last_failure == before.last_failure
+    and after.last_sitting == before.last_sitting
 }
