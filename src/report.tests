@@ -54,7 +54,7 @@ fn can_do_with(nurse: Candidate, standing: Standing, name: Str, kept: [Date]) ->
     sittings: exam.sittings.filter(
       date => exam.name != name
         or date < today
-        or standing.progress(name).last_sitting == date
+        or standing.refusal(exam, date) is some(:already_recorded)
         or kept.has(date)
     ),
   })

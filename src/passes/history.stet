@@ -3,6 +3,11 @@
 // and then those for a standing and one more entry.
 part of standing
 
+// Her entries through today count, and so does an excused absence whatever its date.
+spec fn counted(history: [Entry], today: Date) -> [Entry] {
+  history.filter(entry => entry.date <= today or entry.outcome is :excused)
+}
+
 spec fn attempts_in(entries: [Entry], exam: Str) -> Int {
   entries.count(entry => entry.exam == exam and is_attempt(entry.outcome))
 }
@@ -136,23 +141,6 @@ spec fn was_gained_before(rules: Programme, entries: [Entry], name: Str, day: Da
   pass_end(rules, up_to(entries, day), name) is some(end) and day <= end
 }
 
-spec fn has_sitting(excuses: [Entry], exam: Str, date: Date) -> Bool {
-  any entry in excuses { entry.exam == exam and entry.date == date }
-}
-
-spec fn is_closed_by(excuses: [Entry], entry: Entry) -> Bool {
-  entry.outcome is not :exempt(_) and has_sitting(excuses, entry.exam, entry.date)
-}
-
-// Each is for a listed sitting, and no two are for the same one.
-spec fn are_excusable(rules: Programme, excuses: [Entry]) -> Bool {
-  every at, entry in excuses {
-    rules.exams.get(entry.exam) is some(exam)
-      and exam.sittings.has(entry.date)
-      and not has_sitting(excuses[..at], entry.exam, entry.date)
-  }
-}
-
 spec fn is_attempt(outcome: Outcome) -> Bool { outcome is :passed | :failed(_) | :absent }
 
 // The last day of the pass that an entry gives, if it gives one.
@@ -263,5 +251,4 @@ spec fn is_extended(
     and after.extensions == before.extensions + (if exam == entry.exam { 1 } else { 0 })
     and after.attempts == before.attempts
     and after.last_failure == before.last_failure
-    and after.last_sitting == before.last_sitting
 }

@@ -29,16 +29,26 @@ proof fn award_after_entry(rules: Programme, entries: [Entry], at: Int, was: Dat
   }
 }
 
-// What she has on record is enough to judge an entry from `date` on, without reading these again.
-spec fn Standing.remembers(self, entries: [Entry], date: Date) -> Bool {
+// She has each of these sittings on record, and her latest failure in each exam.
+spec fn Standing.remembers(self, entries: [Entry]) -> Bool {
   opaque
   every name: Text {
-    is_latest(@progress(name).last_sitting, entries.filter(entry => is_sitting_of(entry, name)))
-      and is_latest(
-        @progress(name).last_failure,
-        entries.filter(entry => is_failure_in(entry, name)),
-      )
-      and @meets_prerequisite(name, date) == was_gained_before(@programme, entries, name, date)
+    is_latest(@progress(name).last_failure, entries.filter(entry => is_failure_in(entry, name)))
+      and every date: Date {
+        @is_recorded(name, date)
+          == any entry in entries { is_sitting_of(entry, name) and entry.date == date }
+      }
+  }
+}
+
+// From the `first` day on, her latest passes are enough to say which prerequisites she meets.
+spec fn Standing.knows_prerequisites(self, entries: [Entry], first: Date) -> Bool {
+  every name: Text {
+    every day: Date {
+      if day >= first {
+        @meets_prerequisite(name, day) == was_gained_before(@programme, entries, name, day)
+      }
+    }
   }
 }
 
@@ -47,33 +57,62 @@ spec fn is_latest(latest: Date?, entries: [Entry]) -> Bool {
   (every entry in entries { entry.date <= day }) and any entry in entries { entry.date == day }
 }
 
-proof fn remembers_on_later_day(standing: Standing, entries: [Entry], date: Date, later: Date) {
-  require standing.remembers(entries, date), date <= later, standing.has_no_pass_after(date)
-  require every entry in entries { entry.date <= date }
+proof fn prerequisites_after_entry(before: Standing, after: Standing, entries: [Entry], at: Int) {
+  require 0 <= at < entries.size, identical(after.programme, before.programme)
+  require every earlier in entries[..at] { earlier.date <= entries[at].date }
+  require before.knows_prerequisites(entries[..at], entries[at].date)
+  require after.has_no_pass_after(entries[at].date)
   require every name: Text {
-    standing.progress(name).pass?.until == pass_end(standing.programme, entries, name)
+    after.meets_prerequisite(name, entries[at].date)
+        == before.meets_prerequisite(name, entries[at].date)
+      and after.progress(name).pass?.until == pass_end(after.programme, entries[..at + 1], name)
   }
 
-  claim standing.remembers(entries, later)
+  claim after.knows_prerequisites(entries[..at + 1], entries[at].date)
 
-  prove if date < later { up_to(entries, later) == entries }
+  date = entries[at].date
+  prove up_to(entries[..at + 1], date) == up_to(entries[..at], date)
+  prove every day: Date {
+    if day > date { up_to(entries[..at + 1], day) == entries[..at + 1] }
+  }
+}
+
+// An absence that's excused in advance changes nothing about the days before it, or those after.
+proof fn prerequisites_after_excuse(before: Standing, after: Standing, entries: [Entry], at: Int) {
+  require 0 <= at < entries.size, identical(after.programme, before.programme)
+  require every earlier in entries[..at] { earlier.date <= entries[at].date }
+  require entries[at].outcome is :excused
+  require before.knows_prerequisites(entries[..at], before.today)
+  require every name: Text { after.progress(name).pass == before.progress(name).pass }
+  claim after.knows_prerequisites(entries[..at + 1], before.today)
+
+  date = entries[at].date
+  prove every day: Date {
+    if day <= date { up_to(entries[..at + 1], day) == up_to(entries[..at], day) }
+  }
+
+  prove every day: Date {
+    if day > date {
+      up_to(entries[..at + 1], day) == entries[..at + 1]
+        and up_to(entries[..at], day) == entries[..at]
+    }
+  }
+
+  prove every name: Text {
+    pass_end(after.programme, entries[..at + 1], name)
+      == pass_end(after.programme, entries[..at], name)
+  }
 }
 
 proof fn judged_alike(standing: Standing, first_stay: Date, earlier: [Entry], entry: Entry) {
-  require standing.remembers(earlier, entry.date), standing.follows_from(first_stay, earlier)
+  require standing.remembers(earlier), standing.knows_prerequisites(earlier, entry.date)
+  require standing.follows_from(first_stay, earlier)
   require standing.progress(entry.exam).attempts == attempts_in(earlier, entry.exam)
-  require every other in earlier { other.date <= entry.date }
-  require standing.excused_ahead.is_empty()
   claim standing.accepts(entry) == is_allowed(standing.programme, first_stay, earlier, entry)
 
-  unfold standing.remembers(earlier, entry.date)
+  unfold standing.remembers(earlier)
   progress = standing.progress(entry.exam)
-  prove is_latest(progress.last_sitting, earlier.filter(other => is_sitting_of(other, entry.exam)))
   prove is_latest(progress.last_failure, earlier.filter(other => is_failure_in(other, entry.exam)))
-  prove (progress.last_sitting != entry.date) == every other in earlier {
-    not (is_sitting_of(other, entry.exam) and other.date == entry.date)
-  }
-
   if progress.last_failure is some(failed) {
     prove every other in earlier {
       if is_failure_in(other, entry.exam) { time.epoch_day(other.date) <= time.epoch_day(failed) }
@@ -83,12 +122,4 @@ proof fn judged_alike(standing: Standing, first_stay: Date, earlier: [Entry], en
 
     prove any other in earlier { is_failure_in(other, entry.exam) and other.date == failed }
   }
-}
-
-proof fn closed_by_excuses(before: Standing, after: Standing, excuses: [Entry], entry: Entry) {
-  require before.excused_ahead.is_empty()
-  require identical(after, Standing { ..before, excused_ahead: after.excused_ahead })
-  require (after.excused_ahead.get(entry.exam) is some(dates) and dates.has(entry.date))
-    == has_sitting(excuses, entry.exam, entry.date)
-  claim after.accepts(entry) == (before.accepts(entry) and not is_closed_by(excuses, entry))
 }

@@ -67,7 +67,7 @@ internal fn of(
   }
 
   awaited = history
-    .filter(entry => entry.outcome is :awaited and entry.date <= today)
+    .filter(entry => entry.outcome is :awaited and entry.counts_on(today))
     .sorted_by(
       entry => (entry.date, programme.exams.position(entry.exam) else programme.exams.size)
     )
@@ -175,7 +175,7 @@ fn Tree.choices_after(self, earlier: [Supposition], sitting: Entry) -> List<Choi
 
 // Later excuses are left out, or a fault in one would make this sitting seem void.
 fn Tree.standing_on(self, date: Date, choices: [Supposition]) -> Standing {
-  so_far = entered(@history, choices).filter(entry => entry.date <= date)
+  so_far = entered(@history, choices).into_filtered(entry => entry.date <= date)
   Standing(@programme, @stay_ends, so_far, date)
 }
 

@@ -73,7 +73,8 @@ pub fn Position.new(
 }
 
 fn ahead_of(take possible: List<PossibleOutcome>) -> Ahead {
-  if possible is [only] and only.choices.is_empty() {
+  if possible.size == 1 and possible[0].choices.is_empty() {
+    only = possible.remove(0)  // This saves copying her standing.
     return :known(only.standing_if_so, only.outlook_if_so)
   }
 

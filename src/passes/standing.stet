@@ -17,7 +17,8 @@ pub type Outcome =
 
 pub data Entry { date: Date, exam: Text, outcome: Outcome }
 
-// An absence can be excused in advance, so that counts whatever its date.
+// An entry after today is left out. But an absence can be excused in advance, so that counts
+// whatever its date.
 pub fn Entry.counts_on(self, today: Date) -> Bool { @date <= today or @outcome is :excused }
 
 // An unbroken period for which an exam counts as passed.
@@ -29,7 +30,6 @@ pub data Progress {
   attempts: Int = 0,
   extensions: Int = 0,  // Those that near misses in this exam have earned.
   last_failure: Date? = none,
-  last_sitting: Date? = none,  // The latest for which she has a result or an absence.
 }
 
 pub type Standing {
@@ -39,8 +39,9 @@ pub type Standing {
   pub readonly awarded: Date? = none,
   by_exam: Map<Text, Progress> = Map(),
   earned_today: List<NearMiss> = [],
-  // By exam, the sittings after today that she'll miss.
-  excused_ahead: Map<Text, Set<Date>> = Map(),
+  // By exam, the sittings that have a result or an absence, including any that's excused in
+  // advance.
+  recorded: Map<Text, Set<Date>> = Map(),
 }
   // However her history went, she has never used more attempts than an exam allows.
   claim every name, progress in @by_exam {
@@ -102,9 +103,7 @@ pub fn Standing.new(
   }
 
   // A history is accepted exactly when the rules allow each of its entries.
-  claim succeeds
-    == (are_allowed(programme, stay_ends, in_order(history, today))
-      and are_excusable(programme, excuses_after(history, today)))
+  claim succeeds == are_allowed(programme, stay_ends, in_order(history, today))
 
   // A result that's awaited is never taken for a pass, a failure or a sitting that she didn't
   // enter.
@@ -146,9 +145,7 @@ pub fn Standing.new(
   claim if succeeds {
     every entry: Entry {
       if entry.date >= today {
-        result.accepts(entry)
-          == (is_allowed(programme, stay_ends, in_order(history, today), entry)
-            and not is_closed_by(excuses_after(history, today), entry))
+        result.accepts(entry) == is_allowed(programme, stay_ends, in_order(history, today), entry)
       }
     }
   }
@@ -158,14 +155,17 @@ pub fn Standing.new(
   for at, entry in entries {
     invariant standing.has_no_pass_after(entries.get(at)?.date else today)
     invariant identical(standing.programme, programme) and standing.today == today
-    invariant standing.excused_ahead.is_empty()
     invariant every name: Text {
       standing.progress(name).attempts == attempts_in(entries[..at], name)
     }
 
     invariant every done in entries[..at] { standing.honours(done) }
     invariant standing.follows_from(stay_ends, entries[..at])
-    invariant standing.remembers(entries[..at], entries.get(at)?.date else today)
+    invariant standing.remembers(entries[..at])
+    invariant standing.knows_prerequisites(
+      entries[..at],
+      min(entries.get(at)?.date else today, today),
+    )
     invariant every done in 0..at {
       is_allowed(programme, stay_ends, entries[..done], entries[done])
     }
@@ -174,16 +174,20 @@ pub fn Standing.new(
     invariant if standing.awarded is some(day) and at < entries.size { day <= entries[at].date }
 
     proof judged_alike(standing, stay_ends, entries[..at], entry)
-    spec was_awarded = standing.awarded
+    spec before = standing
     standing.record(entry) catch reason { fail RefusedEntry { entry, reason } }
     prove standing.follows_from(stay_ends, entries[..at + 1])
     prove standing.holds_all_on(entry.date)
       == all_last_until(programme, entries[..at + 1], entry.date)
-    proof award_after_entry(programme, entries, at, was_awarded, standing.awarded)
-    prove up_to(entries[..at + 1], entry.date) == up_to(entries[..at], entry.date)
-    prove standing.remembers(entries[..at + 1], entry.date)
-    spec next_day = entries.get(at + 1)?.date else today
-    proof remembers_on_later_day(standing, entries[..at + 1], entry.date, next_day)
+    proof award_after_entry(programme, entries, at, before.awarded, standing.awarded)
+    prove standing.remembers(entries[..at + 1])
+    prove standing.knows_prerequisites(entries[..at + 1], min(entry.date, today)) by {
+      if entry.date <= today {
+        prerequisites_after_entry(before, standing, entries, at)
+      } else {
+        prerequisites_after_excuse(before, standing, entries, at)
+      }
+    }
   }
 
   prove every entry: Entry {
@@ -191,75 +195,16 @@ pub fn Standing.new(
       standing.accepts(entry) == is_allowed(programme, stay_ends, entries, entry)
     }
   } by {
-    remembers_on_later_day(standing, entries, today, entry.date)
     judged_alike(standing, stay_ends, entries, entry)
-  }
-
-  excuses = excuses_after(history, today)
-  spec unexcused = standing
-  standing.excused_ahead = excused_sittings(programme, excuses)
-  prove every entry: Entry {
-    standing.accepts(entry) == (unexcused.accepts(entry) and not is_closed_by(excuses, entry))
-  } by {
-    closed_by_excuses(unexcused, standing, excuses, entry)
   }
 
   standing
 }
 
-fn excuses_after(history: [Entry], today: Date) -> List<Entry> {
-  claim every entry in result {
-    entry.date > today and entry.outcome is :excused and history.has(entry)
-  }
-
-  claim every entry in history {
-    if entry.date > today and entry.outcome is :excused { result.has(entry) }
-  }
-
-  claim is_permutation(
-    result,
-    history.filter(entry => entry.date > today and entry.outcome is :excused),
-  )
-
-  history
-    .filter(entry => entry.date > today and entry.outcome is :excused)
-    .sorted_by(entry => order(entry))
-}
-
-// Fails at the first excuse that isn't for a listed sitting of its own.
-fn excused_sittings(rules: Programme, excuses: [Entry]) -> Map<Text, Set<Date>> {
-  claim succeeds == are_excusable(rules, excuses)
-  claim if succeeds {
-    every name: Text {
-      every date: Date {
-        (result.get(name) is some(dates) and dates.has(date)) == has_sitting(excuses, name, date)
-      }
-    }
-  }
-
-  var sittings = Map<Text, Set<Date>>()
-  for at, entry in excuses {
-    invariant are_excusable(rules, excuses[..at])
-    invariant every name: Text {
-      every date: Date {
-        (sittings.get(name) is some(dates) and dates.has(date))
-          == has_sitting(excuses[..at], name, date)
-      }
-    }
-
-    exam = rules.exams.get(entry.exam) else fail RefusedEntry { entry, reason: :unknown_exam }
-    if not exam.sittings.has(entry.date) { fail RefusedEntry { entry, reason: :no_such_sitting } }
-    edit dates = sittings.get_or_insert(entry.exam, Set())
-    if not dates.add(entry.date) { fail RefusedEntry { entry, reason: :already_recorded } }
-  }
-
-  sittings
-}
-
-// Returns the entries through `today`, in the order in which they take effect.
+// Returns the entries that count, in the order in which they take effect.
 fn in_order(history: [Entry], today: Date) -> List<Entry> {
-  claim is_permutation(result, through(history, today))
-  claim every entry in result { entry.date <= today }
+  claim is_permutation(result, counted(history, today))
+  claim every entry in result { entry.date <= today or entry.outcome is :excused }
   claim every at in 0..result.size {
     every earlier in 0..at { result[earlier].date <= result[at].date }
   }
@@ -275,19 +220,19 @@ fn in_order(history: [Entry], today: Date) -> List<Entry> {
     }
   }
 
-  history.filter(entry => entry.date <= today).sorted_by(entry => order(entry))
+  history.filter(entry => entry.counts_on(today)).sorted_by(entry => order(entry))
 }
 
 // Entries of one day are put in a fixed order, so that the order of the history never matters.
 // Passes come before failures, so a near miss extends a pass from the same day.
-fn order(entry: Entry) -> (Date, Int, Text) {
+fn order(entry: Entry) -> (Date, Int, Str) {
   rank = match entry.outcome {
     :exempt(_) => 0
     :passed => 1
     :failed(_) | :absent | :excused | :awaited => 2
   }
 
-  (entry.date, rank, entry.exam)
+  (entry.date, rank, entry.exam[..])
 }
 
 pub fn Standing.progress(self, exam: Str) -> Progress { @by_exam.get(exam) else Progress {} }
@@ -322,10 +267,9 @@ pub fn Standing.has_attempt_left(self, exam: Exam) -> Bool {
   @progress(exam.name).attempts < limit
 }
 
-// Says whether a sitting has a result or an absence. `date` can't be before her last entry.
+// Says whether a sitting has a result or an absence.
 fn Standing.is_recorded(self, exam: Str, date: Date) -> Bool {
-  @progress(exam).last_sitting == date
-    or (@excused_ahead.get(exam) is some(dates) and dates.has(date))
+  @recorded.get(exam) is some(dates) and dates.has(date)
 }
 
 // Says why she may not sit an exam on a day, whatever passes she holds by then.
@@ -351,7 +295,7 @@ pub fn Standing.refusal(self, exam: Exam, date: Date) -> Refusal? {
   @sitting_refusal(exam, date)
 }
 
-// She keeps only her latest pass, failure and sitting, so `date` can't be before her last entry.
+// She keeps only her latest pass and failure, so `date` can't be before either.
 fn Standing.sitting_refusal(self, exam: Exam, date: Date) -> Refusal? {
   claim (result is none) == @may_sit(exam, date)
 
@@ -391,7 +335,8 @@ fn Standing.entry_refusal(self, exam: Exam, entry: Entry) -> Refusal? {
 
 // Entries have to come in order of date.
 fn Standing.record(edit self, entry: Entry) {
-  proved require entry.date <= @today and @has_no_pass_after(entry.date)
+  proved require entry.date <= @today or entry.outcome is :excused
+  proved require @has_no_pass_after(entry.date)
   claim @has_no_pass_after(entry.date)
   claim if fails { identical(self, old self) }
 
@@ -439,10 +384,10 @@ fn Standing.record(edit self, entry: Entry) {
   // A result or an absence marks its sitting as recorded, and an exemption marks none.
   claim if succeeds {
     every name: Text {
-      if name == entry.exam and entry.outcome is not :exempt(_) {
-        @progress(name).last_sitting == entry.date
-      } else {
-        @progress(name).last_sitting == (old self).progress(name).last_sitting
+      every date: Date {
+        @is_recorded(name, date)
+          == ((old self).is_recorded(name, date)
+            or (is_sitting_of(entry, name) and date == entry.date))
       }
     }
   }
@@ -497,6 +442,10 @@ fn Standing.record(edit self, entry: Entry) {
 
   earned = @extension_earned(exam, entry)
   @by_exam[entry.exam] = @progress(entry.exam).after(exam, entry)
+  if entry.outcome is not :exempt(_) {
+    _ = @recorded.get_or_insert(entry.exam, Set()).add(entry.date)
+  }
+
   if earned is some(rule) {
     @extend(rule, entry)
     if entry.date == @today { @earned_today.push(rule) }
@@ -542,12 +491,12 @@ fn Standing.extend(edit self, rule: NearMiss, entry: Entry) {
 
 fn Progress.after(self, exam: Exam, entry: Entry) -> Progress {
   date = entry.date
-  attempted = Progress { ..self, attempts: @attempts + 1, last_sitting: date }
+  attempted = Progress { ..self, attempts: @attempts + 1 }
   match entry.outcome {
     :passed => attempted.with_pass(Pass { since: date, until: exam.pass_valid_until(date) })
     :failed(_) => Progress { ..attempted, last_failure: date }
     :absent => attempted
-    :excused => Progress { ..self, last_sitting: date }
+    :excused => self
     :exempt(until) =>
       @with_pass(Pass { since: date, until: until else periods.for_good, is_exemption: true })
     :awaited => panic("an awaited result is refused before it's recorded")

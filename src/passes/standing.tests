@@ -159,6 +159,7 @@ test "entries that can't be right are refused" {
 
 test "entries after today are left out" {
   expect after([language_pass], "2025-06-30").progress("language") == Progress {}
+  expect after([language_pass], "2025-06-30").recorded.is_empty()
   expect after([language_pass], "2025-07-01").progress("language").attempts == 1
 }
 
@@ -188,6 +189,7 @@ test "an excused absence is checked whatever its date, and other later entries a
 test "a standing holds only facts, so it refuses an awaited result once that counts" {
   history = [entry("2025-07-01", "language", :awaited)]
   expect after(history, "2025-06-30").progress("language") == Progress {}
+  expect after(history, "2025-06-30").recorded.is_empty()
   expect after(history, "2025-07-01") fails RefusedEntry { reason: :result_awaited, .. }
 }
 
@@ -282,7 +284,7 @@ test "after the day of her award, a failure is the same however narrow it is" (s
     })
 
     other = Standing(rules, today, wide, today)
-    expect standing.stay_ends == other.stay_ends
+    expect standing.stay_ends == other.stay_ends and standing.recorded == other.recorded
     for name, _ in rules.exams { expect standing.progress(name) == other.progress(name) }
   }
 }
