@@ -123,62 +123,3 @@ spec fn has_final_chance(chances: [LastChance], exam: Str) -> Bool {
     chance.to_pass is :exam(name) and name == exam and chance.loss is :blocked(_)
   }
 }
-
-// She may take this sitting as things stand, and its loss comes before the exam is held again.
-spec fn is_direct_chance(standing: Standing, chance: LastChance) -> Bool {
-  chance.to_pass is :exam(name)
-    and standing.programme.exams.get(name) is some(exam)
-    and is_open_and_unpassed(standing, exam, chance.date)
-    and runs_out_after(standing, exam, chance.date)
-    and is_loss_after(standing, exam, chance.date, chance.loss)
-}
-
-spec fn warns_of_all(standing: Standing, chances: [LastChance], exam: Exam) -> Bool {
-  every date in exam.sittings { warns_of(standing, chances, exam, date) }
-}
-
-spec fn warns_of(standing: Standing, chances: [LastChance], exam: Exam, date: Date) -> Bool {
-  not (is_open_and_unpassed(standing, exam, date) and runs_out_after(standing, exam, date))
-    or any chance in chances { chance.to_pass == :exam(exam.name) and chance.date == date }
-}
-
-spec fn is_open_and_unpassed(standing: Standing, exam: Exam, date: Date) -> Bool {
-  date >= standing.today
-    and standing.may_sit(exam, date)
-    and not standing.has_valid_pass(exam.name, standing.today)
-}
-
-// The exam is listed again after `date`, but her stay or a pass that it needs ends first.
-spec fn runs_out_after(standing: Standing, exam: Exam, date: Date) -> Bool {
-  (any later in exam.sittings { later > date })
-    and (stay_ends_first(standing, exam, date) or any name: Text {
-      is_needed_with(standing, exam, name) and pass_ends_first(standing, exam, date, name)
-    })
-}
-
-spec fn is_loss_after(standing: Standing, exam: Exam, date: Date, loss: Loss) -> Bool {
-  if stay_ends_first(standing, exam, date) {
-    return loss is :blocked(:stay_ends(name)) and name == exam.name
-  }
-
-  loss is :passes_expire(names) and every name: Text {
-    names.has(name)
-      == (is_needed_with(standing, exam, name) and pass_ends_first(standing, exam, date, name))
-  }
-}
-
-spec fn stay_ends_first(standing: Standing, exam: Exam, date: Date) -> Bool {
-  every later in exam.sittings { later <= date or later > standing.stay_ends }
-}
-
-spec fn pass_ends_first(standing: Standing, exam: Exam, date: Date, name: Str) -> Bool {
-  standing.has_valid_pass(name, date)
-    and every later in exam.sittings { later <= date or not standing.has_valid_pass(name, later) }
-}
-
-// It's a prerequisite of the exam, or the qualification requires them both.
-spec fn is_needed_with(standing: Standing, exam: Exam, name: Str) -> Bool {
-  required = standing.programme.required
-  standing.programme.exams.has(name)
-    and (exam.prerequisites.has(name) or (required.has(exam.name) and required.has(name)))
-}

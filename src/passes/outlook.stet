@@ -1,5 +1,5 @@
 // What's ahead of a candidate: the sittings that remain, and which of them are last chances.
-part chances, joint, joint_lemmas
+part chances, deadlines, joint, joint_lemmas
 
 import time { Date }
 import ./lacks
@@ -33,6 +33,7 @@ pub fn ToPass.names(self) -> List<Text> {
 // `loss` is what happens if she hasn't passed that by this day.
 pub data LastChance { date: Date, to_pass: ToPass, loss: Loss }
 
+// If she's off course, `last_chances` has her deadlines instead (deadlines.stet).
 pub data Outlook { prospect: Prospect, last_chances: List<LastChance> = [] }
 
 internal fn Outlook.is_still_to_pass(self, exam: Str) -> Bool {
@@ -95,10 +96,10 @@ pub fn of(standing: Standing) -> Outlook {
     }
   }
 
-  // With no route, a last chance is an open sitting that's the exam's last before something runs
-  // out. It doesn't promise that she can qualify.
+  // With no route, she has a deadline at each open sitting that's its exam's last before something
+  // runs out, and at no other.
   claim if result.prospect is :off_course(_) {
-    (every chance in result.last_chances { is_direct_chance(standing, chance) })
+    (every deadline in result.last_chances { is_deadline(standing, deadline) })
       and every _, exam in standing.programme.exams {
         warns_of_all(standing, result.last_chances, exam)
       }
@@ -109,7 +110,7 @@ pub fn of(standing: Standing) -> Outlook {
   route = routes.earliest(standing) catch obstacle {
     return Outlook {
       prospect: :off_course(obstacle),
-      last_chances: by_date(direct_chances(standing)),
+      last_chances: by_date(deadlines_of(standing)),
     }
   }
 
@@ -172,13 +173,9 @@ fn follow(
     needed = Set.of(route.sittings.keys())
     spec in_time = route.sittings
     route = route.after_missing(exam) catch obstacle {
-      prove is_last_chance(standing, LastChance {
-        date,
-        to_pass: :exam(exam),
-        loss: :blocked(obstacle),
-      })
-
-      chances.push(LastChance { date, to_pass: :exam(exam), loss: :blocked(obstacle) })
+      final = LastChance { date, to_pass: :exam(exam), loss: :blocked(obstacle) }
+      prove is_last_chance(standing, final)
+      chances.push(final)
       return Stage { exam, sittings }
     }
 
@@ -189,14 +186,10 @@ fn follow(
     })
 
     if not lost.is_empty() {
-      prove avoids(standing, in_time, :passes_expire(lost))
-      prove is_last_chance(standing, LastChance {
-        date,
-        to_pass: :exam(exam),
-        loss: :passes_expire(lost),
-      })
-
-      chances.push(LastChance { date, to_pass: :exam(exam), loss: :passes_expire(lost) })
+      chance = LastChance { date, to_pass: :exam(exam), loss: :passes_expire(lost) }
+      prove avoids(standing, in_time, chance.loss)
+      prove is_last_chance(standing, chance)
+      chances.push(chance)
       warn_of_retakes(route, Sitting { exam, date }, needed, edit chances)
     }
   }
@@ -235,57 +228,4 @@ fn warn_of_retakes(
       })
     }
   }
-}
-
-// With no route, there's no end to work back from. But more dates or an extension may yet open one,
-// so she's still told when something runs out between an exam's open sitting and its next.
-fn direct_chances(standing: Standing) -> List<LastChance> {
-  claim every chance in result { is_direct_chance(standing, chance) }
-  claim every _, exam in standing.programme.exams { warns_of_all(standing, result, exam) }
-
-  var chances = List<LastChance>()
-  for name, exam in standing.programme.exams {
-    invariant every chance in chances { is_direct_chance(standing, chance) }
-    invariant every other, done in standing.programme.exams {
-      _rest.has(other) or warns_of_all(standing, chances, done)
-    }
-
-    if standing.has_valid_pass(name, standing.today) { continue }
-    spec earlier = chances
-    open = standing.open_sittings(exam)
-    for at, date in open {
-      invariant earlier.is_prefix_of(chances)
-      invariant every chance in chances { is_direct_chance(standing, chance) }
-      invariant every done in open[..at] { warns_of(standing, chances, exam, done) }
-
-      if loss_after(standing, exam, date) is some(loss) {
-        chances.push(LastChance { date, to_pass: :exam(name), loss })
-      }
-    }
-  }
-
-  chances
-}
-
-fn loss_after(standing: Standing, exam: Exam, date: Date) -> Loss? {
-  proved require is_rising(exam.sittings)
-  claim (result is not none) == runs_out_after(standing, exam, date)
-  claim if result is some(loss) { is_loss_after(standing, exam, date, loss) }
-
-  next = try exam.sittings.first_where(sitting => sitting > date)
-  prove exam.sittings.has(next) and every later in exam.sittings { later <= date or later >= next }
-  prove every name: Text {
-    pass_ends_first(standing, exam, date, name)
-      == (standing.has_valid_pass(name, date) and not standing.has_valid_pass(name, next))
-  }
-
-  if next > standing.stay_ends { return :blocked(:stay_ends(exam.name)) }
-
-  required = standing.programme.required
-  lost = standing.programme.exams.keys().filter(name => {
-    is_needed = exam.prerequisites.has(name) or (required.has(exam.name) and required.has(name))
-    is_needed and standing.has_valid_pass(name, date) and not standing.has_valid_pass(name, next)
-  })
-
-  if lost.is_empty() { none } else { :passes_expire(lost) }
 }

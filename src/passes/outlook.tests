@@ -40,7 +40,7 @@ test "an early stage's last chance leaves time for the later ones" {
   ]
 }
 
-test "with no route, she's still told of the expiries that she's up against" {
+test "with no route, her deadlines are the expiries that she's up against" {
   unscheduled = Exam { name: "practical", sittings: [] }
   expect of(candidate([language, nursing, unscheduled], "2028-06-14", [language_pass])) == Outlook {
     prospect: :off_course(:no_sitting_listed("practical")),
