@@ -52,6 +52,11 @@ fn joint_chance(route: Route, stages: [Stage], chances: [LastChance]) -> LastCha
   joint
 }
 
+proof fn last_sitting_can_wait(standing: Standing, stage: Stage, stake: Stake, day: Date) {
+  require is_stage(standing, stage), is_last_of(stake, stage), can_keep_until(standing, stake, day)
+  claim can_wait(standing, stage, day)
+}
+
 // Returns them in the order in which a loss is named.
 fn stakes_of(standing: Standing, stages: [Stage]) -> List<Stake> {
   proved require every stage in stages { is_stage(standing, stage) }

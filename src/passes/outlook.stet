@@ -1,5 +1,5 @@
 // What's ahead of a candidate: the sittings that remain, and which of them are last chances.
-part chances, deadlines, joint, joint_lemmas
+part chances, deadlines, joint, joint_terms
 
 import time { Date }
 import ./lacks

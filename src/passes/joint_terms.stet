@@ -1,4 +1,5 @@
-// The terms in which the steps of joint.stet are proved.
+// The terms in which joint.stet's own functions are specified. What `outlook.of` promises of a
+// joint chance is in chances.stet.
 part of outlook
 
 spec fn is_earliest(route: Route) -> Bool {
@@ -33,9 +34,4 @@ spec fn can_keep_until(standing: Standing, stake: Stake, day: Date) -> Bool {
     is_route(standing, plan)
       and every exam, date in plan { date >= day and stake.allows(exam, date) }
   }
-}
-
-proof fn last_sitting_can_wait(standing: Standing, stage: Stage, stake: Stake, day: Date) {
-  require is_stage(standing, stage), is_last_of(stake, stage), can_keep_until(standing, stake, day)
-  claim can_wait(standing, stage, day)
 }
