@@ -119,11 +119,11 @@ fn outcome_lines(candidate: Candidate, sure_stay: Date, outcome: PossibleOutcome
 }
 
 // `award_verb` says whether the qualification "was" or "would be" awarded.
-fn outlook_lines(standing: Standing, ahead: Outlook, award_verb: Str) -> List<Text> {
-  var lines = prospect_lines(standing, ahead.prospect, award_verb)
-  if not ahead.last_chances.is_empty() {
-    lines.push(chances_heading(ahead.prospect))
-    lines.extend(indented(ahead.last_chances.map(chance => chance_row(standing, chance))))
+fn outlook_lines(standing: Standing, outlook: Outlook, award_verb: Str) -> List<Text> {
+  var lines = prospect_lines(standing, outlook.prospect, award_verb)
+  if not outlook.last_chances.is_empty() {
+    lines.push(chances_heading(outlook.prospect))
+    lines.extend(indented(outlook.last_chances.map(chance => chance_row(standing, chance))))
   }
 
   lines

@@ -73,7 +73,7 @@ spec fn Standing.follows_from(self, first_stay: Date, entries: [Entry]) -> Bool 
   }
 }
 
-spec fn through(entries: [Entry], day: Date) -> [Entry] {
+spec fn on_or_before(entries: [Entry], day: Date) -> [Entry] {
   entries.filter(entry => entry.date <= day)
 }
 
@@ -87,7 +87,7 @@ spec fn all_last_until(rules: Programme, entries: [Entry], day: Date) -> Bool {
 spec fn was_complete_on(rules: Programme, entries: [Entry], day: Date) -> Bool {
   decreases (entries.size, 2)
 
-  all_last_until(rules, through(entries, day), day)
+  all_last_until(rules, on_or_before(entries, day), day)
 }
 
 // `awarded` is the first day on which all her required passes were valid, or none if there's none.
@@ -134,11 +134,13 @@ spec fn is_failure_in(entry: Entry, exam: Str) -> Bool {
   entry.exam == exam and entry.outcome is :failed(_)
 }
 
-spec fn up_to(entries: [Entry], day: Date) -> [Entry] { entries.filter(entry => entry.date < day) }
+spec fn strictly_before(entries: [Entry], day: Date) -> [Entry] {
+  entries.filter(entry => entry.date < day)
+}
 
 // The entries of earlier days give her a pass that's still valid on `day`.
 spec fn was_gained_before(rules: Programme, entries: [Entry], name: Str, day: Date) -> Bool {
-  pass_end(rules, up_to(entries, day), name) is some(end) and day <= end
+  pass_end(rules, strictly_before(entries, day), name) is some(end) and day <= end
 }
 
 spec fn is_attempt(outcome: Outcome) -> Bool { outcome is :passed | :failed(_) | :absent }

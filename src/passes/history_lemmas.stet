@@ -21,11 +21,11 @@ proof fn award_after_entry(rules: Programme, entries: [Entry], at: Int, was: Dat
 
   // The new entry changes nothing about earlier days, and counts on all the rest.
   prove every day: Date {
-    if day < date { through(after, day) == through(entries[..at], day) }
+    if day < date { on_or_before(after, day) == on_or_before(entries[..at], day) }
   }
 
   prove every day: Date {
-    if day >= date { through(after, day) == after }
+    if day >= date { on_or_before(after, day) == after }
   }
 }
 
@@ -71,9 +71,9 @@ proof fn prerequisites_after_entry(before: Standing, after: Standing, entries: [
   claim after.knows_prerequisites(entries[..at + 1], entries[at].date)
 
   date = entries[at].date
-  prove up_to(entries[..at + 1], date) == up_to(entries[..at], date)
+  prove strictly_before(entries[..at + 1], date) == strictly_before(entries[..at], date)
   prove every day: Date {
-    if day > date { up_to(entries[..at + 1], day) == entries[..at + 1] }
+    if day > date { strictly_before(entries[..at + 1], day) == entries[..at + 1] }
   }
 }
 
@@ -88,13 +88,15 @@ proof fn prerequisites_after_excuse(before: Standing, after: Standing, entries: 
 
   date = entries[at].date
   prove every day: Date {
-    if day <= date { up_to(entries[..at + 1], day) == up_to(entries[..at], day) }
+    if day <= date {
+      strictly_before(entries[..at + 1], day) == strictly_before(entries[..at], day)
+    }
   }
 
   prove every day: Date {
     if day > date {
-      up_to(entries[..at + 1], day) == entries[..at + 1]
-        and up_to(entries[..at], day) == entries[..at]
+      strictly_before(entries[..at + 1], day) == entries[..at + 1]
+        and strictly_before(entries[..at], day) == entries[..at]
     }
   }
 

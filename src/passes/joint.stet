@@ -53,7 +53,7 @@ fn joint_chance(route: Route, stages: [Stage], chances: [LastChance]) -> LastCha
 }
 
 proof fn last_sitting_can_wait(standing: Standing, stage: Stage, stake: Stake, day: Date) {
-  require is_stage(standing, stage), is_last_of(stake, stage), can_keep_until(standing, stake, day)
+  require is_stage(standing, stage), is_stake_of(stake, stage), can_keep_until(standing, stake, day)
   claim can_wait(standing, stage, day)
 }
 
@@ -66,12 +66,13 @@ fn stakes_of(standing: Standing, stages: [Stage]) -> List<Stake> {
   }
 
   claim result.size == stages.size + 1
-    and every at, stage in stages { is_last_of(result[at + 1], stage) }
+    and every at, stage in stages { is_stake_of(result[at + 1], stage) }
 
-  [Stake.any_route] + stages.map(stage => last_sitting_of(stage))
+  [Stake.any_route] + stages.map(stage => stake_of(stage))
 }
 
-fn last_sitting_of(stage: Stage) -> Stake {
+// What's at stake in a stage is its last sitting in time.
+fn stake_of(stage: Stage) -> Stake {
   :sittings_from(stage.exam, stage.sittings.last() else panic("a stage has a sitting"))
 }
 

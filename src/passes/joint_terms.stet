@@ -16,7 +16,7 @@ spec fn is_hers(standing: Standing, stake: Stake) -> Bool {
   }
 }
 
-spec fn is_last_of(stake: Stake, stage: Stage) -> Bool {
+spec fn is_stake_of(stake: Stake, stage: Stage) -> Bool {
   stake is :sittings_from(exam, first) and exam == stage.exam and stage.sittings.last() == first
 }
 

@@ -219,7 +219,7 @@ fn warn_of_retakes(
     invariant every chance in chances { is_last_chance(route.standing, chance) }
 
     if needed.has(exam) { continue }
-    date = route.last_sitting(exam)
+    date = route.latest_in_time(exam)
     if date <= missed.date {
       chances.push(LastChance {
         date,

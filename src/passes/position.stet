@@ -127,13 +127,13 @@ fn most_attempts(possible: [PossibleOutcome], exam: Str) -> Int {
 
 fn next_sitting(possible: [PossibleOutcome], exam: Exam) -> Next {
   claim if result is :sitting(date, _) {
-    every each in possible { is_open(each.standing_if_so, exam, date) }
+    every each in possible { is_open_sitting(each.standing_if_so, exam, date) }
   }
 
   // No sitting that every outcome allows is passed over.
   claim if is_rising(exam.sittings) {
     every date in exam.sittings {
-      if (every each in possible { is_open(each.standing_if_so, exam, date) }) {
+      if (every each in possible { is_open_sitting(each.standing_if_so, exam, date) }) {
         result is :sitting(next, _) and next <= date
       }
     }
@@ -201,7 +201,8 @@ spec fn Ahead.standings(self) -> [Standing] {
   }
 }
 
-spec fn is_open(standing: Standing, exam: Exam, date: Date) -> Bool {
+// She may take it with the passes that she holds now, as in `Standing.open_sittings`.
+spec fn is_open_sitting(standing: Standing, exam: Exam, date: Date) -> Bool {
   date >= standing.today and standing.may_sit(exam, date)
 }
 
@@ -215,5 +216,5 @@ spec fn ExamPosition.is_kept_in(self, standing: Standing) -> Bool {
     true
   })
     and progress.attempts <= @attempts
-    and (if @next is :sitting(date, _) { is_open(standing, @exam, date) } else { true })
+    and (if @next is :sitting(date, _) { is_open_sitting(standing, @exam, date) } else { true })
 }

@@ -43,11 +43,13 @@ pub type Route {
   pub readonly sittings: Plan = Map(),
 }
   claim every name, dates in @calendar {
-    is_rising(dates) and every date in dates { is_open(@standing, name, date) }
+    is_rising(dates) and every date in dates { is_plannable(@standing, name, date) }
   }
-  claim every name, date in @sittings { is_open(@standing, name, date) }
+  claim every name, date in @sittings { is_plannable(@standing, name, date) }
 
-spec fn is_open(standing: Standing, name: Str, date: Date) -> Bool {
+// The search may use this sitting. It may plan for a later sitting's prerequisites, but she has to
+// hold those of one that's today.
+spec fn is_plannable(standing: Standing, name: Str, date: Date) -> Bool {
   plans.may_enter(standing, name, date)
     and (date > standing.today
       or (standing.programme.exams.get(name) is some(exam) and standing.may_sit(exam, date)))
@@ -81,7 +83,7 @@ pub fn earliest(standing: Standing) -> Route {
   for name, exam in standing.programme.exams {
     invariant every done: Text {
       every date: Date {
-        if not _rest.has(done) and is_open(standing, done, date) {
+        if not _rest.has(done) and is_plannable(standing, done, date) {
           calendar.get(done) is some(dates) and dates.has(date)
         }
       }
@@ -94,7 +96,7 @@ pub fn earliest(standing: Standing) -> Route {
   prove every plan: Plan {
     if is_route(standing, plan) { route.leads_to(plan) }
   } by {
-    sittings_are_open(standing, plan)
+    sittings_are_plannable(standing, plan)
   }
 
   route.settle() catch obstacle { fail route.explain(obstacle) }
@@ -151,8 +153,9 @@ pub fn Route.has_route_among(self, is_allowed: fn(Str, Date) -> Bool) -> Bool {
   var calendar = Calendar()
   for name, dates in @calendar {
     invariant every done, kept in calendar {
-      is_rising(kept)
-        and every date in kept { is_open(@standing, done, date) and is_allowed(done, date) }
+      is_rising(kept) and every date in kept {
+        is_plannable(@standing, done, date) and is_allowed(done, date)
+      }
     }
 
     invariant every done, listed in @calendar {
@@ -178,8 +181,8 @@ pub fn Route.has_route_among(self, is_allowed: fn(Str, Date) -> Bool) -> Bool {
   true
 }
 
-// Returns the latest that she can leave one of this route's exams.
-pub fn Route.last_sitting(self, exam: Str) -> Date {
+// Returns the last sitting at which one of this route's exams would still be in time.
+pub fn Route.latest_in_time(self, exam: Str) -> Date {
   proved require @sittings.has(exam), is_route(@standing, @sittings)
   claim any plan: Plan {
     is_route(@standing, plan) and is_no_later(@sittings, plan) and plan.get(exam) == result
@@ -217,9 +220,9 @@ pub spec fn Route.leads_to(self, plan: Plan) -> Bool {
     and every name, date in plan { @calendar.get(name) is some(dates) and dates.has(date) }
 }
 
-proof fn sittings_are_open(standing: Standing, plan: Plan) {
+proof fn sittings_are_plannable(standing: Standing, plan: Plan) {
   require is_route(standing, plan)
-  claim every name, date in plan { is_open(standing, name, date) }
+  claim every name, date in plan { is_plannable(standing, name, date) }
 }
 
 // What a later route needs on its dates, it also has on these earlier ones.
@@ -251,9 +254,9 @@ spec fn Route.keeps_routes_of(self, before: Route) -> Bool {
   }
 }
 
-// The exam is in the route, at this open sitting or a later one.
+// The exam is in the route, at this plannable sitting or a later one.
 spec fn Route.has_reached(self, exam: Str, date: Date) -> Bool {
-  is_open(@standing, exam, date) and @sittings.get(exam) is some(chosen) and date <= chosen
+  is_plannable(@standing, exam, date) and @sittings.get(exam) is some(chosen) and date <= chosen
 }
 
 fn Route.exam(self, name: Str) -> read Exam { @standing.programme.exams[name] }

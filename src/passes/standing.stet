@@ -73,7 +73,7 @@ pub fn Standing.new(
   // Her attempts are her passes, failures and unexcused absences, and nothing else.
   claim if succeeds {
     every name: Text {
-      result.progress(name).attempts == attempts_in(through(history, today), name)
+      result.progress(name).attempts == attempts_in(on_or_before(history, today), name)
     }
   }
 
