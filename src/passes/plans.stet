@@ -1,4 +1,5 @@
-// What the claims mean by a route. It's written from the rules, and knows nothing of the search.
+// Plans, calendars and sittings, which both searches use, and what the claims mean by a route. It's
+// written from the rules, and knows nothing of either search.
 import time { Date }
 import ./standing { Standing }
 
@@ -18,6 +19,15 @@ pub spec fn may_enter(standing: Standing, name: Str, date: Date) -> Bool {
     and date >= standing.today
     and exam.sittings.has(date)
     and standing.is_unbarred(exam, date)
+}
+
+// For each exam, the sittings that she could enter if she had its prerequisites, in order.
+pub type Calendar = Map<Text, List<Date>>
+
+pub spec fn is_calendar_of(standing: Standing, calendar: Calendar) -> Bool {
+  every name, dates in calendar {
+    every date in dates { may_enter(standing, name, date) }
+  }
 }
 
 pub spec fn is_prepared(standing: Standing, plan: Plan, name: Str, date: Date) -> Bool {

@@ -1,18 +1,9 @@
 // A short-lived pass may be needed at two stages that no one sitting can cover. There's then no
 // route, but she may still finish by passing an exam more than once. This finds out if she can.
 import time { Date }
-import ./plans { Sitting }
+import ./plans { Calendar, Sitting, is_calendar_of }
 import ./programme { Exam }
 import ./standing { Standing }
-
-// For each exam, the sittings that she could enter if she had its prerequisites, in order.
-pub type Calendar = Map<Text, List<Date>>
-
-pub spec fn is_calendar_of(standing: Standing, calendar: Calendar) -> Bool {
-  every name, dates in calendar {
-    every date in dates { plans.may_enter(standing, name, date) }
-  }
-}
 
 // Returns the sittings that she'd have the prerequisites for, if she passed every one that she
 // could.

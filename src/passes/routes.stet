@@ -6,9 +6,9 @@
 // exams earlier, and if it runs out of sittings then there's no route.
 import time { Date }
 import ./lacks
-import ./plans { Plan, Sitting, is_no_later, is_route }
+import ./plans { Calendar, Plan, Sitting, is_no_later, is_route }
 import ./programme { Exam, is_rising }
-import ./repeats { Calendar }
+import ./repeats
 import ./standing { Standing }
 
 pub type Obstacle =
