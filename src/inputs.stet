@@ -102,6 +102,9 @@ fn require_one_line_per_row(text: Str) {
   for at, line in text.lines() {
     step = reader.add_line(line)
     if step is :invalid(_) { return }  // Reading the rows says what's wrong.
+
+    // `lines` doesn't split at a CR that has no LF, and the reader allows one only inside quotes.
+    // So a CR that's still here is a line break in a cell.
     if reader.is_mid_row() or line.has('\r') {
       fail on_line(at + 1, "a quoted cell has to end on the line where it begins")
     }
