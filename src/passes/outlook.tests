@@ -64,10 +64,6 @@ test "a sitting today is in time if today's near miss would extend its pass" {
     ])
   expect of(candidate(exams, "2028-06-14", [entry("2027-01-08", "nursing", :failed(6))])).prospect
     == :off_course(:no_sitting_listed("language"))
-
-  // This is the world in which that was first missed.
-  var rng = random.new(15373292053280616150)
-  for _ in 0..5 { check_against_every_route(draw_world(edit rng)) }
 }
 
 test "a way goes by date and then by the programme's order, and has a shared pass once" {
@@ -463,11 +459,6 @@ test "she's told of repeats exactly when they'd do, and whether she has the atte
   for world in [draw_world(edit rng), draw_chain_world(edit rng)] { check_repeats(world) }
 }
 
-test "repeats can renew a pass on the day of a sitting that needs it" {
-  var rng = random.new(15334948482146205999)
-  for world in [draw_world(edit rng), draw_chain_world(edit rng)] { check_repeats(world) }
-}
-
 // Returns the routes that she'd have, once the reason applies.
 fn World.routes_despite(self, reason: Reason) -> List<Plan> {
   @every_route().filter(plan => plan.all((exam, date) => reason.leaves(exam, date)))
@@ -546,4 +537,114 @@ test "a nurse with no attempts left at an exam that she lacks is told of the fir
       expect of(world.standing).prospect == :off_course(:no_attempts_left(name))
     }
   }
+}
+
+// The drawn tests above once failed in each of these worlds.
+
+test "a sitting that only today's pass would reach is in time, if today's near miss extends that" {
+  // A pass in b today lasts until c on 2027-07-01 only because of her near miss in a.
+  exams = [
+    Exam {
+      name: "a",
+      sittings: days(
+        "2027-03-31 2027-04-30 2027-05-01 2027-08-01 2027-10-31 2027-12-31 2028-02-29"
+      ),
+      valid_months: 8,
+      wait_days: 30,
+      near_miss: NearMiss {
+        within_points: 2,
+        months: 2,
+        extends_stay: true,
+        extends_passes: ["b", "c", "c"],
+        times: 2,
+      },
+    },
+    Exam {
+      name: "b",
+      sittings: days("2027-03-31 2027-05-01 2027-07-31 2027-08-31 2027-09-01 2027-09-30")
+        + days("2027-12-01 2028-01-31 2028-03-01"),
+      valid_months: 2,
+      wait_days: 31,
+    },
+    Exam {
+      name: "c",
+      sittings: days("2027-02-28 2027-07-01 2027-08-31 2027-10-01 2027-11-01 2027-12-01")
+        + days("2028-01-01 2028-02-01"),
+      prerequisites: ["b"],
+      attempt_limit: 1,
+      valid_months: 1,
+      wait_days: 31,
+      near_miss: NearMiss {
+        within_points: 2,
+        months: 2,
+        extends_stay: true,
+        extends_passes: ["c", "c"],
+      },
+    },
+  ]
+  rules = Frozen.of(Programme("Nurse", ["a", "c"], exams))
+  first_stay_ends = day("2027-08-31")
+  history: List<Entry> = [entry("2027-02-28", "c", :excused), entry("2027-03-31", "a", :failed(2))]
+  world = World {
+    standing: Standing(rules, first_stay_ends, history, day("2027-03-31")),
+    first_stay_ends,
+    history,
+  }
+
+  expect of(world.standing).prospect is :on_course([_, b, c])
+    and (b.sittings[0], c.sittings[0]) == (day("2027-03-31"), day("2027-07-01"))
+  check_against_every_route(world)
+}
+
+test "repeats can renew a pass on the day of a sitting that needs it" {
+  // After any final chance, she could still qualify by repeats if she had the attempts. The trial
+  // missed one such way, while it took a renewed pass for one that was regained that day.
+  exams = [
+    Exam {
+      name: "a",
+      sittings: days("2027-02-28 2027-03-01 2027-03-31 2027-04-30 2027-06-30 2027-07-31")
+        + days("2027-08-31 2027-09-30 2027-11-01 2027-12-01 2028-01-01"),
+      attempt_limit: 3,
+      valid_months: 3,
+    },
+    Exam {
+      name: "b",
+      sittings: days(
+        "2027-03-31 2027-04-30 2027-08-01 2027-09-30 2027-10-31 2027-12-01 2028-03-01"
+      ),
+      prerequisites: ["a"],
+      attempt_limit: 1,
+      valid_months: 2,
+    },
+    Exam {
+      name: "c",
+      sittings: days("2027-01-01 2027-02-01 2027-03-31 2027-05-01 2027-06-30 2027-07-01")
+        + days("2027-08-31 2027-09-01 2027-09-30 2027-11-01 2027-12-01 2027-12-31")
+        + days("2028-01-01 2028-01-31 2028-02-29"),
+      prerequisites: ["b"],
+      attempt_limit: 2,
+      valid_months: 1,
+    },
+    Exam {
+      name: "d",
+      sittings: days("2027-01-31 2027-04-01 2027-05-01 2027-09-01 2027-11-01 2027-12-31")
+        + days("2028-01-01 2028-02-01 2028-02-29"),
+      prerequisites: ["c"],
+      valid_months: 3,
+    },
+  ]
+  rules = Frozen.of(Programme("Nurse", ["a", "b", "d"], exams))
+  first_stay_ends = day("2027-12-31")
+  history: List<Entry> = [
+    entry("2027-01-01", "b", :exempt(day("2027-03-01"))),
+    entry("2027-02-01", "c", :failed(none)),
+  ]
+  world = World {
+    standing: Standing(rules, first_stay_ends, history, day("2027-02-01")),
+    first_stay_ends,
+    history,
+  }
+
+  expect world.reasons().map(reason => reason.obstacle is :too_few_attempts) == [true; 4]
+  check_repeats(world)
 }
