@@ -1,20 +1,17 @@
 import random { Rng }
 import ./passes/programme { Exam, Programme }
-import ./passes/samples { day, days, entry, language, nursing }
+import ./passes/samples { day, days, entry, language, language_pass, nursing, position_of }
 import ./passes/standing { Entry }
 import ./passes/worlds
 
 fn page_for(exams: [Exam], stay_ends: Str, history: [Entry] = [], name: Str = "Ana") -> Text {
-  rules = Frozen.of(Programme("Nurse", exams.map(exam => exam.name), exams))
   nurse = Candidate { name, stay_ends: day(stay_ends), history: copy history }
-  page_on(day("2027-01-08"), nurse, rules)
+  page(nurse, position_of(exams, stay_ends, history))
 }
 
 fn page_on(today: Date, nurse: Candidate, rules: Frozen<Programme>) -> Text {
   page(nurse, Position(rules, nurse.stay_ends, nurse.history, today))
 }
-
-const language_pass = entry("2025-07-06", "language", :passed)
 
 test "a pass that can't be earned again is named with its last day" {
   text = page_for([Exam { ..language, attempt_limit: 1 }, nursing], "2029-12-31", [language_pass])

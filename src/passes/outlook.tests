@@ -1,16 +1,13 @@
 // Worked examples. trials.tests compares drawn nurses' outlooks with a trial of every route.
 import ./programme { NearMiss }
-import ./samples { candidate, day, days, entry, language, nursing }
+import ./samples { day, days, entry, language, language_pass, nursing, standing_of }
 
 fn chance(date: Str, exam: Str, loss: Loss) -> LastChance {
   LastChance { date: day(date), to_pass: :exam(exam), loss }
 }
 
-// This is valid until 2027-07-05.
-const language_pass = entry("2025-07-06", "language", :passed)
-
 test "there's one last chance before a pass expires, and another before the stay ends" {
-  expect of(candidate([language, nursing], "2028-06-14", [language_pass])) == Outlook {
+  expect of(standing_of([language, nursing], "2028-06-14", [language_pass])) == Outlook {
     prospect: :on_course([Stage { exam: "nursing", sittings: days("2027-02-14 2028-02-13") }]),
     last_chances: [
       chance("2027-02-14", "nursing", :passes_expire(["language"])),
@@ -21,7 +18,7 @@ test "there's one last chance before a pass expires, and another before the stay
 
 test "an early stage's last chance leaves time for the later ones" {
   // The language exam on 2028-07-02 is within her stay, but no nursing exam after it is.
-  expect of(candidate([language, nursing], "2028-12-31")).last_chances == [
+  expect of(standing_of([language, nursing], "2028-12-31")).last_chances == [
     chance("2027-12-05", "language", :blocked(:stay_ends("nursing"))),
     chance("2028-02-13", "nursing", :blocked(:stay_ends("nursing"))),
   ]
@@ -29,12 +26,13 @@ test "an early stage's last chance leaves time for the later ones" {
 
 test "with no route, her deadlines are the expiries that she's up against" {
   unscheduled = Exam { name: "practical", sittings: [] }
-  expect of(candidate([language, nursing, unscheduled], "2028-06-14", [language_pass])) == Outlook {
-    prospect: :off_course(:no_sitting_listed("practical")),
-    last_chances: [chance("2027-02-14", "nursing", :passes_expire(["language"]))],
-  }
+  expect of(standing_of([language, nursing, unscheduled], "2028-06-14", [language_pass]))
+    == Outlook {
+      prospect: :off_course(:no_sitting_listed("practical")),
+      last_chances: [chance("2027-02-14", "nursing", :passes_expire(["language"]))],
+    }
 
-  expect of(candidate([language, nursing], "2027-12-31")).last_chances
+  expect of(standing_of([language, nursing], "2027-12-31")).last_chances
     == [chance("2027-12-05", "language", :blocked(:stay_ends("language")))]
 }
 
@@ -44,12 +42,12 @@ test "a sitting today is in time if today's near miss would extend its pass" {
     Exam { name: "language", sittings: days("2027-01-08 2027-02-01 2027-03-01"), valid_months: 1 },
     Exam { name: "nursing", sittings: days("2027-01-08 2027-06-01"), near_miss },
   ]
-  expect of(candidate(exams, "2028-06-14", [entry("2027-01-08", "nursing", :failed(5))])).prospect
+  expect of(standing_of(exams, "2028-06-14", [entry("2027-01-08", "nursing", :failed(5))])).prospect
     == :on_course([
       Stage { exam: "language", sittings: days("2027-01-08") },
       Stage { exam: "nursing", sittings: days("2027-06-01") },
     ])
-  expect of(candidate(exams, "2028-06-14", [entry("2027-01-08", "nursing", :failed(6))])).prospect
+  expect of(standing_of(exams, "2028-06-14", [entry("2027-01-08", "nursing", :failed(6))])).prospect
     == :off_course(:no_sitting_listed("language"))
 }
 
@@ -70,7 +68,7 @@ test "a way goes by date and then by the programme's order, and has a shared pas
     Sitting { exam: "language", date: day("2027-08-01") },
     Sitting { exam: "nursing", date: day("2027-08-14") },
   ]
-  expect of(candidate(exams, "2029-12-31")).prospect == :off_course(:needs_repeats(way))
+  expect of(standing_of(exams, "2029-12-31")).prospect == :off_course(:needs_repeats(way))
 }
 
 test "a way has no pass that another one makes needless" {
@@ -88,11 +86,11 @@ test "a way has no pass that another one makes needless" {
     Sitting { exam: "nursing", date: day("2027-06-01") },
     Sitting { exam: "practical", date: day("2027-07-01") },
   ]
-  expect of(candidate(exams, "2029-12-31")).prospect == :off_course(:needs_repeats(way))
+  expect of(standing_of(exams, "2029-12-31")).prospect == :off_course(:needs_repeats(way))
 }
 
 test "a qualified nurse has no last chances" {
   history = [entry("2027-01-08", "language", :exempt(day("2027-01-08")))]
-  expect of(candidate([language], "2028-06-14", history))
+  expect of(standing_of([language], "2028-06-14", history))
     == Outlook { prospect: :qualified(day("2027-01-08")) }
 }

@@ -1,5 +1,5 @@
 import ./programme { NearMiss }
-import ./samples { day, days, entry }
+import ./samples { day, days, entry, language_pass, position_of }
 
 const language = Exam {
   name: "language",
@@ -13,34 +13,28 @@ const nursing = Exam {
   prerequisites: ["language"],
 }
 
-// Returns a position on 2027-01-08, in a programme that requires all of these exams.
-fn position_of(exams: [Exam], history: [Entry], stay_ends: Str = "2028-06-14") -> Position {
-  rules = Programme("Nurse", exams.map(exam => exam.name), exams)
-  Position(Frozen.of(rules), day(stay_ends), history, day("2027-01-08"))
-}
-
-// This is valid through 2027-07-05.
-const language_pass = entry("2025-07-06", "language", :passed)
+const stay = "2028-06-14"
 const language_awaited = entry("2026-12-06", "language", :awaited)
 const nursing_awaited = entry("2027-01-03", "nursing", :awaited)
 
 test "a caller gets a standing as fact only if nothing is awaited" {
-  expect position_of([language], [language_pass]).ahead is :known(_, _)
-  expect position_of([language], [entry("2027-07-04", "language", :awaited)]).ahead is :known(_, _)
-  expect position_of([language], [language_awaited]).ahead is :awaiting([_, _])
+  expect position_of([language], stay, [language_pass]).ahead is :known(_, _)
+  expect position_of([language], stay, [entry("2027-07-04", "language", :awaited)]).ahead
+    is :known(_, _)
+  expect position_of([language], stay, [language_awaited]).ahead is :awaiting([_, _])
 }
 
 test "she relies on no pass that's awaited, and on no attempt that may have been used" {
-  exams = position_of([language, nursing], [language_awaited, nursing_awaited]).exams
+  exams = position_of([language, nursing], stay, [language_awaited, nursing_awaited]).exams
   expect exams.map(each => (each.pass, each.is_awaited, each.attempts))
     == [(none, true, 1), (none, true, 1)]
-  expect position_of([language], [language_pass, language_awaited]).exams[0].pass
+  expect position_of([language], stay, [language_pass, language_awaited]).exams[0].pass
     == SurePass { until: day("2027-07-05"), is_exemption: false }
 }
 
 test "an exemption is shown in place of an awaited pass that would last as long" {
   history = [language_awaited, entry("2026-12-20", "language", :exempt(day("2028-12-05")))]
-  expect position_of([language], history).exams[0].pass
+  expect position_of([language], stay, history).exams[0].pass
     == SurePass { until: day("2028-12-05"), is_exemption: true }
 }
 
@@ -48,7 +42,7 @@ test "the shortest stay may be the one in which she passes" {
   // A pass would make her later near miss a retake, which earns nothing.
   near_miss = NearMiss { within_points: 5, months: 6, extends_stay: true }
   history = [entry("2025-07-06", "language", :awaited), entry("2026-12-06", "language", :failed(2))]
-  found = position_of([Exam { ..language, near_miss }], history)
+  found = position_of([Exam { ..language, near_miss }], stay, history)
   expect found.stay_ends == day("2028-06-14")
   expect found.ahead is :awaiting(possible)
     and possible.map(each => each.standing_if_so.stay_ends)
@@ -57,12 +51,13 @@ test "the shortest stay may be the one in which she passes" {
 
 test "a retake is voluntary only if it is in every outcome" {
   history = [language_pass, language_awaited]
-  expect position_of([language], history).exams[0].next == :sitting(day("2027-07-04"), :voluntary)
-  expect position_of([language, nursing], history).exams[0].next
+  expect position_of([language], stay, history).exams[0].next
+    == :sitting(day("2027-07-04"), :voluntary)
+  expect position_of([language, nursing], stay, history).exams[0].next
     == :sitting(day("2027-07-04"), :renewal)
 
   // A failure would make her wait until her old pass has expired.
-  expect position_of([Exam { ..language, wait_days: 300 }], history).exams[0].next
+  expect position_of([Exam { ..language, wait_days: 300 }], stay, history).exams[0].next
     == :sitting(day("2027-12-05"), none)
 }
 
@@ -71,30 +66,30 @@ test "a sitting that's too early if she has passed isn't marked if she may need 
   short = Exam { ..language, valid_months: 12, sittings: days("2026-12-06 2027-07-04 2028-12-03") }
   skills = Exam { ..nursing, name: "skills", sittings: days("2027-10-03") }
   late = Exam { name: "nursing", sittings: days("2029-02-18") }
-  expect position_of([short, skills, late], [language_awaited], "2029-06-14").exams[0].next
+  expect position_of([short, skills, late], "2029-06-14", [language_awaited]).exams[0].next
     == :sitting(day("2027-07-04"), none)
 
   // With two attempts, there's no such way.
   twice = Exam { ..short, attempt_limit: 2 }
-  expect position_of([twice, skills, late], [language_awaited], "2029-06-14").exams[0].next
+  expect position_of([twice, skills, late], "2029-06-14", [language_awaited]).exams[0].next
     == :sitting(day("2027-07-04"), :too_early)
 }
 
 test "a reason is given only if every outcome gives it" {
-  expect position_of([language, nursing], [language_awaited]).exams[1].next == :depends_on_result
-  expect position_of([Exam { ..language, attempt_limit: 1 }], [language_awaited]).exams[0].next
-    == :closed(:no_attempts_left)
+  expect position_of([language, nursing], stay, [language_awaited]).exams[1].next
+    == :depends_on_result
+  expect position_of([Exam { ..language, attempt_limit: 1 }], stay, [
+    language_awaited,
+  ]).exams[0].next == :closed(:no_attempts_left)
 
   // She'd have no attempts left if she passed the first, and no language pass if she didn't.
   once = Exam { ..nursing, attempt_limit: 1 }
-  expect position_of([language, once], [language_awaited, nursing_awaited]).exams[1].next
+  expect position_of([language, once], stay, [language_awaited, nursing_awaited]).exams[1].next
     == :depends_on_result
 
   // A near miss would make her stay longer, but not long enough.
   near_miss = NearMiss { within_points: 5, months: 1, extends_stay: true }
-  expect position_of(
-    [Exam { ..language, near_miss }],
-    [language_awaited],
-    "2027-01-31",
-  ).exams[0].next == :closed(:nothing_within_stay)
+  expect position_of([Exam { ..language, near_miss }], "2027-01-31", [
+    language_awaited,
+  ]).exams[0].next == :closed(:nothing_within_stay)
 }

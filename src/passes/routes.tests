@@ -1,61 +1,60 @@
 import ./programme { NearMiss }
-import ./samples { candidate, day, days, entry, language, nursing }
+import ./samples { day, days, entry, language, language_pass, nursing, standing_of }
 import ./standing { Entry }
 
 fn listed(route: Route) -> Text {
   route.sittings.map((name, date) => "{name} {date}").sorted().join(", ")
 }
 
-// This is valid until 2027-07-05.
-const language_pass = entry("2025-07-06", "language", :passed)
-
 test "a route takes the stages in order" {
-  standing = candidate([language, nursing], "2029-12-31")
+  standing = standing_of([language, nursing], "2029-12-31")
   expect listed(earliest(standing)) == "language 2027-07-04, nursing 2028-02-13"
 }
 
 test "a route has a retake only once a pass would have expired" {
-  standing = candidate([language, nursing], "2029-12-31", [language_pass])
+  standing = standing_of([language, nursing], "2029-12-31", [language_pass])
   route = earliest(standing)
   expect listed(route) == "nursing 2027-02-14"
   expect listed(route.after_missing("nursing")) == "language 2027-07-04, nursing 2028-02-13"
 }
 
 test "a route skips a sitting whose pass would expire too soon" {
-  standing = candidate([Exam { ..language, valid_months: 3 }, nursing], "2029-12-31")
+  standing = standing_of([Exam { ..language, valid_months: 3 }, nursing], "2029-12-31")
   expect listed(earliest(standing)) == "language 2027-12-05, nursing 2028-02-13"
 }
 
 test "what stands in the way is named" {
-  short_stay = candidate([language, nursing], "2028-02-12")
+  short_stay = standing_of([language, nursing], "2028-02-12")
   expect earliest(short_stay) fails :stay_ends("nursing")
 
-  few_dates = candidate([language, Exam { ..nursing, sittings: days("2027-02-14") }], "2029-12-31")
+  few_dates =
+    standing_of([language, Exam { ..nursing, sittings: days("2027-02-14") }], "2029-12-31")
   expect earliest(few_dates) fails :no_sitting_listed("nursing")
 
   one_try =
-    candidate([Exam { ..language, attempt_limit: 1 }, nursing], "2029-12-31", [language_pass])
+    standing_of([Exam { ..language, attempt_limit: 1 }, nursing], "2029-12-31", [language_pass])
   expect earliest(one_try).after_missing("nursing") fails :no_attempts_left("language")
 }
 
 test "a sitting today is no reason to retake a prerequisite that was gained today" {
   today = Exam { ..nursing, sittings: days("2027-01-08 2027-02-14") }
   standing =
-    candidate([language, today], "2029-12-31", [entry("2027-01-08", "language", :exempt(none))])
+    standing_of([language, today], "2029-12-31", [entry("2027-01-08", "language", :exempt(none))])
   expect listed(earliest(standing)) == "nursing 2027-02-14"
 }
 
 test "she isn't written off if passing an exam twice would do" {
   practical = Exam { name: "practical", sittings: days("2029-03-01"), prerequisites: ["nursing"] }
   first_only = Exam { ..nursing, sittings: days("2028-02-13") }
-  standing = candidate([Exam { ..language, valid_months: 12 }, first_only, practical], "2029-12-31")
+  standing =
+    standing_of([Exam { ..language, valid_months: 12 }, first_only, practical], "2029-12-31")
   expect earliest(standing) fails :needs_repeats(_)
 }
 
 // Each stage needs the language pass, which lasts a month, and they're half a year apart.
 fn needing_three_passes(attempt_limit: Int, history: [Entry] = []) -> Standing {
   sittings = days("2026-12-01 2027-02-01 2027-08-01 2028-02-01")
-  candidate(
+  standing_of(
     [
       Exam { name: "language", sittings, valid_months: 1, attempt_limit },
       Exam { name: "theory", sittings: days("2027-02-14"), prerequisites: ["language"] },
@@ -101,6 +100,6 @@ test "repeats can start from a pass today that today's near miss would extend" {
     Exam { name: "theory", sittings: days("2027-01-08 2028-02-14"), near_miss },
     Exam { name: "nursing", sittings: days("2027-06-01"), prerequisites: ["language"] },
   ]
-  standing = candidate(exams, "2029-12-31", [entry("2027-01-08", "theory", :failed(5))])
+  standing = standing_of(exams, "2029-12-31", [entry("2027-01-08", "theory", :failed(5))])
   expect earliest(standing) fails :needs_repeats(_)
 }

@@ -1,5 +1,6 @@
 // Helpers that the tests share.
 import time { Date }
+import ./position { Position }
 import ./programme { Exam, Programme }
 import ./standing { Entry, Outcome, Standing }
 
@@ -25,8 +26,20 @@ pub const nursing = Exam {
   prerequisites: ["language"],
 }
 
-// Returns a standing on 2027-01-08, in a programme that requires all of these exams.
-pub fn candidate(exams: [Exam], stay_ends: Str, history: [Entry] = []) -> Standing {
-  rules = Programme("Nurse", exams.map(exam => exam.name), exams)
-  Standing(Frozen.of(rules), day(stay_ends), history, day("2027-01-08"))
+// This is valid through 2027-07-05.
+pub const language_pass = entry("2025-07-06", "language", :passed)
+
+pub fn requiring_all(exams: [Exam]) -> Frozen<Programme> {
+  Frozen.of(Programme("Nurse", exams.map(exam => exam.name), exams))
+}
+
+const report_day = day("2027-01-08")
+
+// These two give a nurse on 2027-01-08, in a programme that requires all of the exams.
+pub fn standing_of(exams: [Exam], stay_ends: Str, history: [Entry] = []) -> Standing {
+  Standing(requiring_all(exams), day(stay_ends), history, report_day)
+}
+
+pub fn position_of(exams: [Exam], stay_ends: Str, history: [Entry] = []) -> Position {
+  Position(requiring_all(exams), day(stay_ends), history, report_day)
 }

@@ -1,5 +1,5 @@
 import random
-import ./samples { day, days, entry }
+import ./samples { day, days, entry, requiring_all }
 import ./worlds
 
 const language = Exam {
@@ -23,8 +23,7 @@ const ethics = Exam {
 
 // The stay ends on 2027-12-31.
 fn after(history: [Entry], today: Str = "2030-01-01") -> Standing {
-  rules = Programme("Nurse", ["language", "nursing", "ethics"], [language, nursing, ethics])
-  Standing(Frozen.of(rules), day("2027-12-31"), history, day(today))
+  Standing(requiring_all([language, nursing, ethics]), day("2027-12-31"), history, day(today))
 }
 
 // This is valid until 2026-06-30.

@@ -1,15 +1,10 @@
-import ./position { Position }
 import ./programme { Exam, NearMiss }
-import ./samples { day, days, entry, language, nursing }
+import ./samples { day, days, entry, language, language_pass, nursing, position_of, requiring_all }
 import ./standing { Entry }
 
-// Returns her urgency on 2027-01-08, in a programme that requires all of these exams.
 fn urgency_of(exams: [Exam], stay_ends: Str, history: [Entry] = []) -> Urgency {
-  rules = Frozen.of(Programme("Nurse", exams.map(exam => exam.name), exams))
-  of(rules, Position(rules, day(stay_ends), history, day("2027-01-08")).ahead)
+  of(requiring_all(exams), position_of(exams, stay_ends, history).ahead)
 }
-
-const language_pass = entry("2025-07-06", "language", :passed)
 
 test "with a route, her earliest last chance counts" {
   expect urgency_of([language, nursing], "2028-06-14", [language_pass])
