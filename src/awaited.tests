@@ -1,32 +1,22 @@
 // Compares the page of a nurse who awaits results with the pages that she'd get once they came.
-// What it expects is worked out from the ticket's words, and only from histories with nothing
-// awaited.
+// What it expects is worked out from rules 10 to 12 in NOTES.md and from what README.md says of an
+// awaited result, and only from histories with nothing awaited.
 import random { Rng }
 import time { Date }
-import ./inputs { Candidate }
 import ./passes/outcomes { RefusedHistory }
-import ./passes/position { Position }
-import ./passes/programme { Programme }
 import ./passes/standing { Entry, Outcome, Standing }
-import ./passes/worlds
+import ./passes/worlds { World }
 import ./report
-
-data World {
-  rules: Frozen<Programme>,
-  stay_ends: Date,
-  today: Date,
-  known: List<Entry>,
-  awaited: List<Entry>,  // By date, and then in the programme's order.
-}
 
 // Her history once the results are entered and void lines removed, and the words for those results.
 data Ending { history: List<Entry>, clauses: List<Text> = [] }
 
-fn draw_world(edit rng: Rng) -> World {
-  rules = Frozen.of(worlds.draw_programme(edit rng))
-  today = worlds.one_of(edit rng, worlds.dates[4..20])
-  stay_ends = worlds.one_of(edit rng, worlds.dates[10..])
-  var known = worlds.draw_history(edit rng, rules, stay_ends, today), awaited = List<Entry>()
+// Her awaited entries come last, by date and then in the programme's order.
+fn draw_awaiting(edit rng: Rng) -> World {
+  rules = worlds.draw_programme(edit rng)
+  world = worlds.draw_nurse(edit rng, rules, worlds.dates[4..20], worlds.dates[10..])
+  today = world.today
+  var known = copy world.history, awaited = List<Entry>()
   first_day = worlds.one_of(edit rng, worlds.dates.filter(date => date <= today))
   for date in worlds.dates.filter(date => first_day <= date <= today) {
     for name, exam in rules.exams {
@@ -36,26 +26,30 @@ fn draw_world(edit rng: Rng) -> World {
     }
   }
 
-  World { rules, stay_ends, today, known, awaited }
+  World { ..world, history: known + awaited }
 }
 
-fn World.standing(self, history: [Entry], day: Date) -> Standing? {
+fn World.known(self) -> List<Entry> { @history.filter(entry => entry.outcome is not :awaited) }
+
+fn World.awaited(self) -> List<Entry> { @history.filter(entry => entry.outcome is :awaited) }
+
+// Returns none if that history is refused.
+fn World.standing_with(self, history: [Entry], day: Date) -> Standing? {
   Standing(@rules, @stay_ends, history, day) catch _ { none }
 }
 
-fn World.page(self, history: [Entry]) -> List<Text> {
-  nurse = Candidate { name: "Ana", stay_ends: @stay_ends, history: copy history }
-  report.page(nurse, Position(@rules, @stay_ends, history, @today)).lines().map(line => "{line}")
+fn World.page_with(self, history: [Entry]) -> List<Text> {
+  report.page_in(World { ..self, history: copy history }).lines().map(line => "{line}")
 }
 
 // Tries real results, so a failure by 2 points that earns nothing has the same words as a wide one.
 fn World.endings(self) -> List<Ending> {
-  var endings: List<Ending> = [Ending { history: @known }]
-  for sitting in @awaited {
+  var endings: List<Ending> = [Ending { history: @known() }]
+  for sitting in @awaited() {
     var longer = List<Ending>()
     for ending in endings {
       start = "{sitting.exam} on {sitting.date} is"
-      before = @standing(ending.history, sitting.date)
+      before = @standing_with(ending.history, sitting.date)
       if not (before is some(nurse)
           and nurse.refusal(@rules.exams[sitting.exam], sitting.date) is none) {
         longer.push(Ending { ..ending, clauses: ending.clauses + ["{start} void"] })
@@ -64,7 +58,7 @@ fn World.endings(self) -> List<Ending> {
 
       for outcome in [Outcome.passed, :failed(2), :failed(3)] {
         history = ending.history + [Entry { ..sitting, outcome }]
-        earns = @standing(history, sitting.date)?.progress(sitting.exam).extensions
+        earns = @standing_with(history, sitting.date)?.progress(sitting.exam).extensions
           != before?.progress(sitting.exam).extensions
         word = if outcome is :passed {
           "passed"
@@ -85,7 +79,7 @@ fn World.endings(self) -> List<Ending> {
 }
 
 fn World.is_refused(self, endings: [Ending]) -> Bool {
-  endings.any(ending => @standing(ending.history, @today) is none)
+  endings.any(ending => @standing_with(ending.history, @today) is none)
     or endings[0].clauses.any(
       clause => clause.ends_with("void") and endings.all(each => each.clauses.has(clause))
     )
@@ -94,10 +88,10 @@ fn World.is_refused(self, endings: [Ending]) -> Bool {
 // Draws until her history should be accepted, and checks that the others aren't.
 fn draw_accepted(edit rng: Rng) -> World {
   loop {
-    world = draw_world(edit rng)
-    if world.awaited.is_empty() { continue }
+    world = draw_awaiting(edit rng)
+    if world.awaited().is_empty() { continue }
     if not world.is_refused(world.endings()) { return world }
-    expect world.page(world.known + world.awaited) fails RefusedHistory
+    expect world.page_with(world.history) fails RefusedHistory
   }
 }
 
@@ -107,13 +101,13 @@ const top_size = 6
 test "each outcome has the lines that she gets once those results are entered" (seed: u64) {
   var rng = random.new(seed)
   world = draw_accepted(edit rng)
-  var history = world.known + world.awaited
+  var history = copy world.history
   rng.shuffle(edit history)
-  page = world.page(history)
+  page = world.page_with(history)
 
   var blocks = Map<Text, List<Text>>()
   for ending in world.endings() {
-    later = world.page(ending.history)
+    later = world.page_with(ending.history)
     block = later[1..2].filter(stay => stay != page[1]) + later[top_size..]
     expect blocks.get_or_insert("If {ending.clauses.join(" and ")}:", block) == block
   }
@@ -151,11 +145,11 @@ fn lists(page: [Text], exam: Str, date: Date) -> Bool {
 test "the top of her page says all that no result takes back, and no more" (seed: u64) {
   var rng = random.new(seed)
   world = draw_accepted(edit rng)
-  page = world.page(world.known + world.awaited)
+  page = world.page_with(world.history)
   laters = world.endings().map(
     ending => (
       Standing(world.rules, world.stay_ends, ending.history, world.today),
-      world.page(ending.history),
+      world.page_with(ending.history),
     )
   )
 
@@ -172,7 +166,7 @@ test "the top of her page says all that no result takes back, and no more" (seed
         row[1],
       )
     )[0].1[1]
-    is_awaited = world.awaited.any(entry => entry.exam == exam.name)
+    is_awaited = world.awaited().any(entry => entry.exam == exam.name)
     expect pass == if is_awaited { "{weakest}, result awaited" } else { weakest }
     expect attempts == rows.sorted_by(((nurse, _)) => -nurse.progress(exam.name).attempts)[0].1[2]
 

@@ -2,15 +2,16 @@ import random { Rng }
 import ./passes/programme { Exam, Programme }
 import ./passes/samples { day, days, entry, language, language_pass, nursing, position_of }
 import ./passes/standing { Entry }
-import ./passes/worlds
+import ./passes/worlds { World }
 
 fn page_for(exams: [Exam], stay_ends: Str, history: [Entry] = [], name: Str = "Ana") -> Text {
   nurse = Candidate { name, stay_ends: day(stay_ends), history: copy history }
   page(nurse, position_of(exams, stay_ends, history))
 }
 
-fn page_on(today: Date, nurse: Candidate, rules: Frozen<Programme>) -> Text {
-  page(nurse, Position(rules, nurse.stay_ends, nurse.history, today))
+pub fn page_in(world: World) -> Text {
+  nurse = Candidate { name: "Ana", stay_ends: world.stay_ends, history: world.history }
+  page(nurse, world.position())
 }
 
 test "a pass that can't be earned again is named with its last day" {
@@ -44,61 +45,50 @@ test "a retake that she can't qualify without isn't called voluntary" {
 
 // Says whether she'd be qualified, or have a route, if this exam were only held again on these
 // days.
-fn can_do_with(nurse: Candidate, standing: Standing, name: Str, kept: [Date]) -> Bool {
-  today = standing.today
-  exams = standing.programme.exams.map((_, exam) => Exam {
+fn can_do_with(world: World, name: Str, kept: [Date]) -> Bool {
+  standing = world.standing()
+  exams = world.rules.exams.map((_, exam) => Exam {
     ..exam,
     sittings: exam.sittings.filter(
       date => exam.name != name
-        or date < today
+        or date < world.today
         or standing.refusal(exam, date) is some(:already_recorded)
         or kept.has(date)
     ),
   })
 
-  rules = Frozen.of(Programme("Nurse", standing.programme.required, exams))
-  outlook.of(Standing(rules, nurse.stay_ends, nurse.history, today)).prospect is not :off_course(_)
+  rules = Frozen.of(Programme("Nurse", world.rules.required, exams))
+  outlook.of(World { ..world, rules }.standing()).prospect is not :off_course(_)
 }
 
 test "a sitting is too early if she needs another, and else voluntary if she can do without it" (
   seed: u64,
 ) {
   var rng = random.new(seed)
-  rules = Frozen.of(worlds.draw_programme(edit rng))
-  today = worlds.one_of(edit rng, worlds.dates[..20])
-  stay_ends = worlds.one_of(edit rng, worlds.dates[12..])
-  history = worlds.draw_history(edit rng, rules, stay_ends, today)
-  nurse = Candidate { name: "Ana", stay_ends, history }
-  standing = Standing(rules, stay_ends, history, today)
-  lines = page_on(today, nurse, rules).lines()
+  rules = worlds.draw_programme(edit rng)
+  world = worlds.draw_nurse(edit rng, rules, worlds.dates[..20])
+  standing = world.standing()
+  lines = page_in(world).lines()
   for name, exam in rules.exams {
     row = lines.first_where(line => line.starts_with("  {name} ")) else panic("each exam has a row")
     next = standing.open_sittings(exam).first()
     is_too_early = next is some(date)
-      and can_do_with(nurse, standing, name, exam.sittings)
-      and not can_do_with(nurse, standing, name, [date])
+      and can_do_with(world, name, exam.sittings)
+      and not can_do_with(world, name, [date])
     is_retake = next is some(date) and standing.has_valid_pass(name, date) and not is_too_early
-    is_needless =
-      standing.has_valid_pass(name, periods.for_good) or can_do_with(nurse, standing, name, [])
+    is_needless = standing.has_valid_pass(name, periods.for_good) or can_do_with(world, name, [])
     expect row.ends_with("(too early)") == is_too_early
     expect row.ends_with("(voluntary)") == (is_retake and is_needless)
     expect row.ends_with("(renewal)") == (is_retake and not is_needless)
   }
 }
 
-// Draws nurses until one can qualify only by repeats. outlook.tests checks who that's said of.
-fn draw_repeater(edit rng: Rng, is_chain: Bool) -> (Candidate, Standing) {
+// Draws nurses until one can qualify only by repeats. trials.tests checks who that's said of.
+fn draw_repeater(edit rng: Rng, is_chain: Bool) -> World {
   loop {
-    rules = Frozen.of(
-      if is_chain { worlds.draw_chain(edit rng) } else { worlds.draw_programme(edit rng) }
-    )
-    today = worlds.one_of(edit rng, worlds.dates[..8])
-    stay_ends = worlds.one_of(edit rng, worlds.dates[20..])
-    history = worlds.draw_history(edit rng, rules, stay_ends, today)
-    standing = Standing(rules, stay_ends, history, today)
-    if outlook.of(standing).prospect is :off_course(:needs_repeats(_)) {
-      return (Candidate { name: "Ana", stay_ends, history }, standing)
-    }
+    rules = if is_chain { worlds.draw_chain(edit rng) } else { worlds.draw_programme(edit rng) }
+    world = worlds.draw_nurse(edit rng, rules, worlds.dates[..8], worlds.dates[20..])
+    if outlook.of(world.standing()).prospect is :off_course(:needs_repeats(_)) { return world }
   }
 }
 
@@ -115,8 +105,8 @@ fn way_on(text: Str) -> List<Entry> {
 }
 
 // Says whether the rules accept all of these results, and award the qualification.
-fn qualifies_by(nurse: Candidate, rules: Frozen<Programme>, passes: [Entry]) -> Bool {
-  after = Standing(rules, nurse.stay_ends, nurse.history + passes, periods.for_good) catch _ {
+fn qualifies_by(world: World, passes: [Entry]) -> Bool {
+  after = Standing(world.rules, world.stay_ends, world.history + passes, periods.for_good) catch _ {
     return false
   }
 
@@ -128,20 +118,17 @@ test "a nurse who can qualify by repeats is shown a way that works, with nothing
 ) {
   set_time_limit(120s)
   var rng = random.new(seed)
-  (nurse, standing) = draw_repeater(edit rng, is_chain: seed % 4 != 0)
-  rules = standing.programme
-  text = page_on(standing.today, nurse, rules)
+  world = draw_repeater(edit rng, is_chain: seed % 4 != 0)
+  text = page_in(world)
   expect not text.contains("No route")
 
   way = way_on(text)
-  expect qualifies_by(nurse, rules, way)
-  expect way.all(pass => pass.date >= standing.today)
+  expect qualifies_by(world, way)
+  expect way.all(pass => pass.date >= world.today)
   expect way == way.sorted_by(
-    pass => (pass.date, rules.exams.position(pass.exam) else panic("she passed it"))
+    pass => (pass.date, world.rules.exams.position(pass.exam) else panic("she passed it"))
   )
-  for at in 0..way.size {
-    expect not qualifies_by(nurse, rules, way[..at] + way[at + 1..])
-  }
+  for at in 0..way.size { expect not qualifies_by(world, way[..at] + way[at + 1..]) }
 }
 
 test "a wait is given as the reason only if nothing else is in the way" {
@@ -203,15 +190,14 @@ test "a name can't send commands to the terminal" {
 
 test "with a route, a sitting from which she's excused is as good as not listed" (seed: u64) {
   var rng = random.new(seed)
-  rules = Frozen.of(worlds.draw_programme(edit rng))
-  today = worlds.one_of(edit rng, worlds.dates[..14])
+  rules = worlds.draw_programme(edit rng)
 
   // Her stay is named as the obstacle if the exam is listed after it, even on an excused day.
-  stay_ends = worlds.dates[worlds.dates.size - 1]
-  var history = worlds.draw_history(edit rng, rules, stay_ends, today)
+  world = worlds.draw_nurse(edit rng, rules, worlds.dates[..14], worlds.dates.last_items(1))
+  var history = copy world.history
   if history.size > 0 and rng.below(2) == 0 { history[history.size - 1].outcome = :awaited }
   excuses = worlds.draw_entries(edit rng, rules)
-    .filter(drawn => drawn.date > today and drawn.outcome is :excused | :absent)
+    .filter(drawn => drawn.date > world.today and drawn.outcome is :excused | :absent)
     .map(drawn => Entry { ..drawn, outcome: :excused })
   fewer = rules.exams.map((name, exam) => Exam {
     ..exam,
@@ -222,12 +208,9 @@ test "with a route, a sitting from which she's excused is as good as not listed"
     })),
   })
 
-  nurse = Candidate { name: "Ana", stay_ends, history }
-  expected = page_on(today, nurse, Frozen.of(Programme("Nurse", rules.required, fewer))) catch _ {
-    return
-  }
-
-  found = page_on(today, Candidate { ..nurse, history: history + excuses }, rules)
+  unlisted = World { ..world, rules: Frozen.of(Programme("Nurse", rules.required, fewer)), history }
+  expected = page_in(unlisted) catch _ { return }
+  found = page_in(World { ..world, history: history + excuses })
 
   // Deadlines go by the listed sittings (rule 7), and only a nurse with no route has any.
   if expected.contains("No route") or expected.contains("One way") {

@@ -1,11 +1,11 @@
-// Compares a drawn cohort's summary with its pages. What it expects is worked out from the ticket's
-// words and rule 11, and only from the pages' text.
+// Compares a drawn cohort's summary with its pages. What it expects is worked out from rules 11, 13
+// and 14 in NOTES.md and from what README.md says of a summary, and only from the pages' text.
 import random { Rng }
-import ./inputs { Candidate }
-import ./passes/position { Position }
+import ./passes/standing { Entry }
 import ./passes/worlds
 
-// What one outcome's lines on a page call for. `kind` is its number in the ticket's list.
+// What one outcome's lines on a page call for. `kind` is its place in a summary: 1 for no route, 2
+// for repeats, 3 for a last chance and 4 for qualified.
 data Reading { kind: Int, words: Text, date: Text = "", exam_at: Int = 0, condition: Text = "" }
 
 // Splits a page at each "If". The top of a page that has any is left out.
@@ -53,26 +53,22 @@ fn reading_of(rules: Programme, page: Str) -> Reading {
   worst
 }
 
-// Some of her latest results may be awaited, and so her history may be refused.
-fn draw_nurse(edit rng: Rng, name: Str, rules: Frozen<Programme>, today: Date) -> Candidate {
-  stay_ends = worlds.one_of(edit rng, worlds.dates[12..])
-  var history = worlds.draw_history(edit rng, rules, stay_ends, today)
+// Her history may then be refused.
+fn await_latest_results(edit rng: Rng, edit history: List<Entry>) {
   for at in max(history.size - rng.below(3), 0)..history.size { history[at].outcome = :awaited }
-  Candidate { name, stay_ends, history }
 }
 
 test "each nurse's line, and her place in the list, follow from her page" (seed: u64) {
   set_time_limit(120s)
   var rng = random.new(seed)
-  rules = Frozen.of(
-    if seed % 2 == 0 { worlds.draw_chain(edit rng) } else { worlds.draw_programme(edit rng) }
-  )
+  rules = if seed % 2 == 0 { worlds.draw_chain(edit rng) } else { worlds.draw_programme(edit rng) }
   today = worlds.one_of(edit rng, worlds.dates[..14])
   var lines = List<Line>(), expected = List<(Int, Text, Int, Text)>()
   for at, name in ["Mia", "Ana", "Zoe", "Bea", "Luz", "Joy"] {
-    nurse = draw_nurse(edit rng, name, rules, today)
-    found = Position(rules, nurse.stay_ends, nurse.history, today) catch _ { continue }
-    page = report.page(nurse, found)
+    var world = worlds.draw_nurse(edit rng, rules, [today])
+    await_latest_results(edit rng, edit world.history)
+    found = world.position() catch _ { continue }
+    page = report.page_in(world)
     reading = reading_of(rules, page)
     expected.push((reading.kind, reading.date, at, "\n  {name}  {reading.words}"))
 

@@ -91,7 +91,7 @@ fn Model.awarded(self) -> Date? {
 
 test "a standing agrees with the model, in whatever order its history comes" (seed: u64) {
   var rng = random.new(seed)
-  rules = Frozen.of(worlds.draw_programme(edit rng))
+  rules = worlds.draw_programme(edit rng)
   stay_ends = worlds.one_of(edit rng, worlds.dates[10..])
   var model = Model { rules, stay_ends }
   for entry in worlds.draw_entries(edit rng, rules) {

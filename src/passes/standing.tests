@@ -1,6 +1,6 @@
 import random
 import ./samples { day, days, entry, requiring_all }
-import ./worlds
+import ./worlds { World }
 
 const language = Exam {
   name: "language",
@@ -270,19 +270,19 @@ test "every near-miss rule that's accepted can extend something" {
 test "after the day of her award, a failure is the same however narrow it is" (seed: u64) {
   set_time_limit(120s)
   var rng = random.new(seed)
-  today = worlds.dates[worlds.dates.size - 1]
+  last_day = worlds.dates.last_items(1)
   for _ in 0..5 {
-    rules = Frozen.of(worlds.draw_programme(edit rng))
-    history = worlds.draw_history(edit rng, rules, today, today)
-    standing = Standing(rules, today, history, today)
+    rules = worlds.draw_programme(edit rng)
+    world = worlds.draw_nurse(edit rng, rules, last_day, last_day)
+    standing = world.standing()
     award = standing.awarded else continue
-    wide = history.map(done => if done.date > award and done.outcome is :failed(_) {
+    wide = world.history.map(done => if done.date > award and done.outcome is :failed(_) {
       Entry { ..done, outcome: :failed(none) }
     } else {
       done
     })
 
-    other = Standing(rules, today, wide, today)
+    other = World { ..world, history: wide }.standing()
     expect standing.stay_ends == other.stay_ends and standing.recorded == other.recorded
     for name, _ in rules.exams { expect standing.progress(name) == other.progress(name) }
   }

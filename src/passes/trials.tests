@@ -8,7 +8,7 @@ import ./programme { Exam, NearMiss, Programme }
 import ./routes { Obstacle }
 import ./samples { day, days, entry }
 import ./standing { Entry, Standing }
-import ./worlds
+import ./worlds { World }
 
 fn LastChance.is_joint(self) -> Bool { @to_pass is not :exam(_) }
 
@@ -21,21 +21,19 @@ fn LastChance.sitting(self) -> Sitting {
   Sitting { exam, date: @date }
 }
 
-data World { standing: Standing, first_stay_ends: Date, history: List<Entry> }
-
 fn draw_world(edit rng: Rng) -> World {
-  rules = Frozen.of(worlds.draw_programme(edit rng))
-  draw_nurse(edit rng, rules, worlds.dates[..14])
+  rules = worlds.draw_programme(edit rng)
+  worlds.draw_nurse(edit rng, rules, worlds.dates[..14])
 }
 
 fn draw_chain_world(edit rng: Rng) -> World {
-  rules = Frozen.of(worlds.draw_chain(edit rng))
-  draw_nurse(edit rng, rules, worlds.dates[..6])
+  rules = worlds.draw_chain(edit rng)
+  worlds.draw_nurse(edit rng, rules, worlds.dates[..6])
 }
 
 // She starts with exemptions that may run out.
 fn draw_crowded_world(edit rng: Rng) -> World {
-  rules = Frozen.of(worlds.draw_crowded(edit rng))
+  rules = worlds.draw_crowded(edit rng)
   today = worlds.dates[0]
   var history = List<Entry>()
   for exam in rules.exams.keys()[..3] {
@@ -45,24 +43,15 @@ fn draw_crowded_world(edit rng: Rng) -> World {
     }
   }
 
-  first_stay_ends = worlds.one_of(edit rng, worlds.dates[25..])
-  World { standing: Standing(rules, first_stay_ends, history, today), first_stay_ends, history }
-}
-
-fn draw_nurse(edit rng: Rng, rules: Frozen<Programme>, report_days: [Date]) -> World {
-  today = worlds.one_of(edit rng, report_days)
-  first_stay_ends = worlds.one_of(edit rng, worlds.dates[12..])
-  history = worlds.draw_history(edit rng, rules, first_stay_ends, today)
-  World { standing: Standing(rules, first_stay_ends, history, today), first_stay_ends, history }
+  stay_ends = worlds.one_of(edit rng, worlds.dates[25..])
+  World { rules, stay_ends, today, history }
 }
 
 // Says whether the rules accept these passes, and award the qualification at the last of them.
 fn World.qualifies_by(self, plan: Plan) -> Bool {
   end = plan.values().max() else return false
   passes = plan.map((exam, date) => Entry { date, exam, outcome: :passed })
-  outcome = Standing(@standing.programme, @first_stay_ends, @history + passes, end) catch _ {
-    return false
-  }
+  outcome = Standing(@rules, @stay_ends, @history + passes, end) catch _ { return false }
 
   outcome.awarded == end
 }
@@ -70,9 +59,9 @@ fn World.qualifies_by(self, plan: Plan) -> Bool {
 // Tries each way to pick at most one future sitting of each exam.
 fn World.every_route(self) -> List<Plan> {
   var plans: List<Plan> = [Plan()]
-  for name, exam in @standing.programme.exams {
+  for name, exam in @rules.exams {
     for plan in copy plans {
-      for date in exam.sittings.filter(date => date >= @standing.today) {
+      for date in exam.sittings.filter(date => date >= @today) {
         var longer = copy plan
         longer[name] = date
         plans.push(longer)
@@ -85,8 +74,8 @@ fn World.every_route(self) -> List<Plan> {
 
 // The last chances in one exam, as (date, passes lost), where none means that no route is left.
 fn World.chances_among(self, plans: [Plan], exam: Str) -> List<(Date, List<Text>?)> {
-  held =
-    @standing.programme.exams.keys().filter(name => @standing.has_valid_pass(name, @standing.today))
+  standing = @standing()
+  held = @rules.exams.keys().filter(name => standing.has_valid_pass(name, @today))
   dates = Set.of(plans.map(plan => plan[exam])).keys().sorted()
   var chances = List<(Date, List<Text>?)>()
   for date in dates {
@@ -112,7 +101,7 @@ fn World.sittings_gone_when_needed(self, plans: [Plan], stage: Stage) -> List<Si
   for missed in stage.sittings {
     before = plans.filter(plan => plan[stage.exam] >= missed)
     left = plans.filter(plan => plan[stage.exam] > missed)
-    for exam, _ in @standing.programme.exams {
+    for exam, _ in @rules.exams {
       if before.all(plan => plan.has(exam)) or not left.all(plan => plan.has(exam)) { continue }
       if left.map(plan => plan[exam]).max() is some(date) and date <= missed {
         gone.push(Sitting { exam, date })
@@ -124,7 +113,7 @@ fn World.sittings_gone_when_needed(self, plans: [Plan], stage: Stage) -> List<Si
 }
 
 fn check_against_every_route(world: World) {
-  found = outlook.of(world.standing)
+  found = outlook.of(world.standing())
   if found.prospect is :qualified(_) { return }
 
   plans = world.every_route()
@@ -134,7 +123,7 @@ fn check_against_every_route(world: World) {
   }
 
   expect stages.map(stage => stage.exam)
-    == world.standing.programme.exams.keys().filter(name => plans.all(plan => plan.has(name)))
+    == world.rules.exams.keys().filter(name => plans.all(plan => plan.has(name)))
   expect world.qualifies_by(Map.of(stages, stage => (stage.exam, stage.sittings[0])))
   for stage in stages {
     expect stage.sittings == Set.of(plans.map(plan => plan[stage.exam])).keys().sorted()
@@ -215,7 +204,7 @@ test "the outlook agrees with a trial of every route" (seed: u64) {
 }
 
 fn World.has_pass_at_stake(self) -> Bool {
-  found = outlook.of(@standing)
+  found = outlook.of(@standing())
   found.prospect is :on_course(_) and found.last_chances.any(last => last.loss is :passes_expire(_))
 }
 
@@ -236,7 +225,7 @@ test "a nurse whose exams share days is told of the first that she can't let go 
   // Few have a joint chance, and far fewer have to pass several exams at it.
   loop {
     world = draw_crowded_world(edit rng)
-    first = outlook.of(world.standing).last_chances.first() else continue
+    first = outlook.of(world.standing()).last_chances.first() else continue
     if first.to_pass is :all_of(_) or (first.is_joint() and seed % 8 != 0) { break }
   }
 
@@ -245,13 +234,12 @@ test "a nurse whose exams share days is told of the first that she can't let go 
 
 // Follows her from day to day, while she sits nothing.
 fn check_idle_nurse(world: World) {
-  var before = outlook.of(world.standing)
+  var before = outlook.of(world.standing())
   for at in 1..worlds.dates.size {
     (eve, today) = (worlds.dates[at - 1], worlds.dates[at])
-    if today <= world.standing.today { continue }
+    if today <= world.today { continue }
     :on_course(stages) = before.prospect else return
-    after =
-      outlook.of(Standing(world.standing.programme, world.first_stay_ends, world.history, today))
+    after = outlook.of(World { ..world, today }.standing())
     if not before.last_chances.any(last => last.date == eve) {
       expect after.prospect is :on_course(left)
         and stages.all(
@@ -278,15 +266,13 @@ test "a nurse who'd qualify by passing every sitting is never told that she can'
   var rng = random.new(seed)
   for _ in 0..5 {
     world = draw_world(edit rng)
-    :off_course(obstacle) = outlook.of(world.standing).prospect else continue
-    rules = world.standing.programme
+    :off_course(obstacle) = outlook.of(world.standing()).prospect else continue
+    rules = world.rules
     var history = copy world.history
-    for date in worlds.dates.filter(date => date >= world.standing.today) {
+    for date in worlds.dates.filter(date => date >= world.today) {
       for exam, _ in rules.exams {
         pass = Entry { date, exam, outcome: :passed }
-        outcome = Standing(rules, world.first_stay_ends, history + [pass], date) catch _ {
-          continue
-        }
+        outcome = Standing(rules, world.stay_ends, history + [pass], date) catch _ { continue }
 
         expect outcome.awarded is none or obstacle is :needs_repeats(_)
         history.push(pass)
@@ -296,14 +282,12 @@ test "a nurse who'd qualify by passing every sitting is never told that she can'
 }
 
 // The same nurse and history, under rules that allow more.
-fn World.eased(self, first_stay_ends: Date, ease: fn(Exam) -> Exam) -> World {
-  exams = @standing.programme.exams.map((_, exam) => ease(exam))
-  rules = Frozen.of(Programme("Nurse", @standing.programme.required, exams))
-  World {
-    standing: Standing(rules, first_stay_ends, @history, @standing.today),
-    first_stay_ends,
-    history: @history,
-  }
+fn World.eased(self, stay_ends: Date, ease: fn(Exam) -> Exam) -> World {
+  exams = @rules.exams.map((_, exam) => ease(exam))
+  rules = Frozen.of(Programme("Nurse", @rules.required, exams))
+  eased = World { ..self, rules, stay_ends }
+  _ = eased.standing()  // A trial would find nothing if her history were now refused.
+  eased
 }
 
 // An obstacle that she's told of. It stands in her way now, or once she has `missed` a final
@@ -315,7 +299,7 @@ fn Reason.leaves(self, exam: Str, date: Date) -> Bool {
 }
 
 fn World.reasons(self) -> List<Reason> {
-  found = outlook.of(@standing)
+  found = outlook.of(@standing())
   if found.prospect is :off_course(obstacle) { return [Reason { obstacle }] }
   found.last_chances.filter_map(last => {
     :blocked(obstacle) = last.loss else return none
@@ -325,16 +309,14 @@ fn World.reasons(self) -> List<Reason> {
 
 // Tries passing and skipping each sitting that's left, and lets the rules say what comes of it.
 fn World.can_qualify_despite(self, reason: Reason) -> Bool {
-  rules = @standing.programme
-
   // Histories that leave her with the same passes and attempts are only followed once.
   var histories: List<List<Entry>> = [@history], seen = Set<List<(Date?, Bool, Int)>>()
-  for date in worlds.dates.filter(date => date >= @standing.today) {
-    for name, exam in rules.exams {
+  for date in worlds.dates.filter(date => date >= @today) {
+    for name, exam in @rules.exams {
       if not exam.sittings.has(date) or not reason.leaves(name, date) { continue }
       for history in copy histories {
         longer = history + [Entry { date, exam: name, outcome: :passed }]
-        after = Standing(rules, @first_stay_ends, longer, date) catch _ { continue }
+        after = Standing(@rules, @stay_ends, longer, date) catch _ { continue }
         if after.awarded is not none { return true }
         if seen.add(position(after)) { histories.push(longer) }
       }
@@ -354,8 +336,9 @@ fn position(standing: Standing) -> List<(Date?, Bool, Int)> {
 }
 
 fn check_repeats(world: World) {
-  unlimited = world.eased(world.first_stay_ends, exam => {
-    if world.standing.has_attempt_left(exam) { Exam { ..exam, attempt_limit: none } } else { exam }
+  standing = world.standing()
+  unlimited = world.eased(world.stay_ends, exam => {
+    if standing.has_attempt_left(exam) { Exam { ..exam, attempt_limit: none } } else { exam }
   })
 
   for reason in world.reasons() {
@@ -378,11 +361,11 @@ fn World.routes_despite(self, reason: Reason) -> List<Plan> {
 
 // Takes away every obstacle at once, and expects each route that opens to need this one gone.
 fn check_reasons(world: World) {
-  standing = world.standing
+  standing = world.standing()
   extra = days("2028-04-01 2028-04-02 2028-04-03")
   free = world.eased(day("2030-01-01"), exam => Exam { ..exam, attempt_limit: none })
   with_more_dates =
-    free.eased(free.first_stay_ends, exam => Exam { ..exam, sittings: exam.sittings + extra })
+    free.eased(free.stay_ends, exam => Exam { ..exam, sittings: exam.sittings + extra })
   for reason in world.reasons() {
     match reason.obstacle {
       :no_attempts_left(name) => {
@@ -412,9 +395,8 @@ test "what's said to be in her way really is, with no route or after a final cha
 
 // She has narrowly failed one exam today, and may still sit another.
 fn World.is_between_sittings(self) -> Bool {
-  today = @standing.today
-  @history.any(done => done.date == today and done.outcome == :failed(2))
-    and @standing.programme.exams.any((_, exam) => @standing.refusal(exam, today) is none)
+  @history.any(done => done.date == @today and done.outcome == :failed(2))
+    and @rules.exams.any((_, exam) => @standing().refusal(exam, @today) is none)
 }
 
 test "the outlook is right on the day of a near miss too" (seed: u64) {
@@ -428,25 +410,26 @@ test "the outlook is right on the day of a near miss too" (seed: u64) {
 
 // The exams that she lacks and has no attempts left at, in the programme's order.
 fn World.spent_exams(self) -> List<Text> {
-  exams = @standing.programme.exams
-  var wanted = copy @standing.programme.required, lacked = Set<Text>()
+  standing = @standing()
+  exams = @rules.exams
+  var wanted = copy @rules.required, lacked = Set<Text>()
   while wanted.pop() is some(name) {
-    if not @standing.has_valid_pass(name, @standing.today) and lacked.add(name) {
+    if not standing.has_valid_pass(name, @today) and lacked.add(name) {
       wanted.extend(exams[name].prerequisites)
     }
   }
 
   exams.keys().filter(
-    name => lacked.has(name) and exams[name].attempt_limit == @standing.progress(name).attempts
+    name => lacked.has(name) and exams[name].attempt_limit == standing.progress(name).attempts
   )
 }
 
 test "a nurse with no attempts left at an exam that she lacks is told of the first" (seed: u64) {
   var rng = random.new(seed)
   for rules in [worlds.draw_programme(edit rng), worlds.draw_chain(edit rng)] {
-    world = draw_nurse(edit rng, Frozen.of(rules), worlds.dates)
-    if world.standing.awarded is none and world.spent_exams().first() is some(name) {
-      expect outlook.of(world.standing).prospect == :off_course(:no_attempts_left(name))
+    world = worlds.draw_nurse(edit rng, rules, worlds.dates)
+    if world.standing().awarded is none and world.spent_exams().first() is some(name) {
+      expect outlook.of(world.standing()).prospect == :off_course(:no_attempts_left(name))
     }
   }
 }
@@ -495,15 +478,10 @@ test "a sitting that only today's pass would reach is in time, if today's near m
     },
   ]
   rules = Frozen.of(Programme("Nurse", ["a", "c"], exams))
-  first_stay_ends = day("2027-08-31")
   history: List<Entry> = [entry("2027-02-28", "c", :excused), entry("2027-03-31", "a", :failed(2))]
-  world = World {
-    standing: Standing(rules, first_stay_ends, history, day("2027-03-31")),
-    first_stay_ends,
-    history,
-  }
+  world = World { rules, stay_ends: day("2027-08-31"), today: day("2027-03-31"), history }
 
-  expect outlook.of(world.standing).prospect is :on_course([_, b, c])
+  expect outlook.of(world.standing()).prospect is :on_course([_, b, c])
     and (b.sittings[0], c.sittings[0]) == (day("2027-03-31"), day("2027-07-01"))
   check_against_every_route(world)
 }
@@ -546,16 +524,11 @@ test "repeats can renew a pass on the day of a sitting that needs it" {
     },
   ]
   rules = Frozen.of(Programme("Nurse", ["a", "b", "d"], exams))
-  first_stay_ends = day("2027-12-31")
   history: List<Entry> = [
     entry("2027-01-01", "b", :exempt(day("2027-03-01"))),
     entry("2027-02-01", "c", :failed(none)),
   ]
-  world = World {
-    standing: Standing(rules, first_stay_ends, history, day("2027-02-01")),
-    first_stay_ends,
-    history,
-  }
+  world = World { rules, stay_ends: day("2027-12-31"), today: day("2027-02-01"), history }
 
   expect world.reasons().map(reason => reason.obstacle is :too_few_attempts) == [true; 4]
   check_repeats(world)

@@ -1,6 +1,7 @@
-// Small, crowded programmes and histories, which the model tests draw from a seed.
+// Small, crowded programmes and the nurses in them, which the model tests draw from a seed.
 import random { Rng }
 import time { Date }
+import ./position { Position }
 import ./programme { Exam, NearMiss, Programme }
 import ./samples { day }
 import ./standing { Entry, Outcome, Standing }
@@ -22,7 +23,7 @@ fn some_of<T: Copy>(edit rng: Rng, choices: [T], percent: Int) -> List<T> {
   chosen
 }
 
-pub fn draw_programme(edit rng: Rng) -> Programme {
+pub fn draw_programme(edit rng: Rng) -> Frozen<Programme> {
   names: List<Text> = ["a", "b", "c"]
   var exams = List<Exam>()
   for at, name in names {
@@ -46,11 +47,11 @@ pub fn draw_programme(edit rng: Rng) -> Programme {
     })
   }
 
-  Programme("Nurse", some_of(edit rng, names[..2], 60) + [names[2]], exams)
+  Frozen.of(Programme("Nurse", some_of(edit rng, names[..2], 60) + [names[2]], exams))
 }
 
 // A chain of short-lived passes with few attempts, in which an exam often has to be passed again.
-pub fn draw_chain(edit rng: Rng) -> Programme {
+pub fn draw_chain(edit rng: Rng) -> Frozen<Programme> {
   names: List<Text> = ["a", "b", "c", "d"]
   var exams = List<Exam>()
   for at, name in names {
@@ -65,11 +66,11 @@ pub fn draw_chain(edit rng: Rng) -> Programme {
     })
   }
 
-  Programme("Nurse", some_of(edit rng, names[..3], 70) + [names[3]], exams)
+  Frozen.of(Programme("Nurse", some_of(edit rng, names[..3], 70) + [names[3]], exams))
 }
 
 // Four exams that share five days, so that she often has a choice of what to sit on one of them.
-pub fn draw_crowded(edit rng: Rng) -> Programme {
+pub fn draw_crowded(edit rng: Rng) -> Frozen<Programme> {
   names: List<Text> = ["a", "b", "c", "d"]
   var shared = copy dates[1..]
   rng.shuffle(edit shared)
@@ -84,7 +85,7 @@ pub fn draw_crowded(edit rng: Rng) -> Programme {
     })
   }
 
-  Programme("Nurse", some_of(edit rng, names[..3], 40) + [names[3]], exams)
+  Frozen.of(Programme("Nurse", some_of(edit rng, names[..3], 40) + [names[3]], exams))
 }
 
 // Returns an entry for each sitting, and a few exemptions, in the order in which they take effect.
@@ -120,13 +121,23 @@ pub fn draw_entries(edit rng: Rng, rules: Programme) -> List<Entry> {
   entries
 }
 
-// Returns a history through `today` that the rules accept.
-pub fn draw_history(
+// One nurse on one day. `stay_ends` is the last day of the stay that she was first given.
+pub data World { rules: Frozen<Programme>, stay_ends: Date, today: Date, history: List<Entry> }
+
+pub fn World.standing(self) -> Standing { Standing(@rules, @stay_ends, @history, @today) }
+
+pub fn World.position(self) -> Position { Position(@rules, @stay_ends, @history, @today) }
+
+// Draws one of the days for her report, one for the end of her stay, and a history through the day
+// of her report that the rules accept.
+pub fn draw_nurse(
   edit rng: Rng,
   rules: Frozen<Programme>,
-  stay_ends: Date,
-  today: Date,
-) -> List<Entry> {
+  report_days: [Date],
+  stay_days: [Date] = dates[12..],
+) -> World {
+  today = one_of(edit rng, report_days)
+  stay_ends = one_of(edit rng, stay_days)
   var history = List<Entry>()
   for drawn in draw_entries(edit rng, rules) {
     if drawn.date > today or rng.below(4) == 0 { continue }
@@ -134,5 +145,5 @@ pub fn draw_history(
     history.push(drawn)
   }
 
-  history
+  World { rules, stay_ends, today, history }
 }
