@@ -2,16 +2,15 @@
 # Runs the built program on the most outcomes that a nurse can have: four awaited results with three
 # choices each. There are 10 such nurses, and 8 exams that are each held monthly for 10 years.
 set -eu
+calendar=$(cat "$(dirname "$0")/calendar.awk")
 
-awk 'BEGIN {
+awk "$calendar"'
+BEGIN {
   printf "{\"qualification\": \"Nurse\", \"required\": [\"e1\", \"e2\", \"e3\", \"e8\"], \"exams\": ["
   for (exam = 1; exam <= 8; exam++) {
     printf "%s{\"name\": \"e%d\", \"valid_months\": 24, ", (exam > 1 ? "," : ""), exam
     if (exam > 4) printf "\"prerequisites\": [\"e%d\"], ", exam - 1
-    printf "\"near_miss\": {\"within_points\": 5, \"months\": 1, \"extends_stay\": true}, \"sittings\": ["
-    for (month = 0; month < 120; month++)
-      printf "%s\"%d-%02d-15\"", (month ? "," : ""), 2026 + int(month / 12), month % 12 + 1
-    printf "]}"
+    printf "\"near_miss\": {\"within_points\": 5, \"months\": 1, \"extends_stay\": true}, \"sittings\": %s}", monthly()
   }
   print "]}"
 }' > programme.json

@@ -2,20 +2,19 @@
 # Runs the built program where there are very many ways to repeat exams. They're held monthly for 10
 # years, their passes last 3 months, and each needs all those before it.
 set -eu
+calendar=$(cat "$(dirname "$0")/calendar.awk")
 
 echo 'candidate,date,exam,result,missed_by,until' > results.csv
 printf 'candidate,stay_ends\nAna,2034-12-31\n' > candidates.csv
 
 # Takes the number of exams, the attempt limit of each, and what the report should say.
 expect() {
-  awk -v exams="$1" -v limit="$2" 'BEGIN {
+  awk -v exams="$1" -v limit="$2" "$calendar"'
+  BEGIN {
     printf "{\"qualification\": \"Nurse\", \"required\": [\"e%d\"], \"exams\": [", exams
     for (exam = 1; exam <= exams; exam++) {
       printf "%s{\"name\": \"e%d\", \"valid_months\": 3, ", (exam > 1 ? "," : ""), exam
-      printf "\"attempt_limit\": %s, \"prerequisites\": [%s], \"sittings\": [", limit, earlier
-      for (month = 0; month < 120; month++)
-        printf "%s\"%d-%02d-15\"", (month ? "," : ""), 2026 + int(month / 12), month % 12 + 1
-      printf "]}"
+      printf "\"attempt_limit\": %s, \"prerequisites\": [%s], \"sittings\": %s}", limit, earlier, monthly()
       earlier = earlier (exam > 1 ? "," : "") "\"e" exam "\""
     }
     print "]}"
