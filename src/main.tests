@@ -5,6 +5,7 @@ const demo_programme: [u8] = embed "../demo/programme.json"
 const demo_candidates: [u8] = embed "../demo/candidates.csv"
 const demo_results: [u8] = embed "../demo/results.csv"
 
+// Runs the scene with the demo's files as p, c and r.
 fn with_demo(scene: fn()) {
   scenarios.run(
     main,
@@ -14,7 +15,47 @@ fn with_demo(scene: fn()) {
   )
 }
 
+fn add_demo_results(results: Str) { write_file("r", concat([demo_results, results])) }
+
 const heading = "candidate,date,exam,result,missed_by,until\n"
+
+fn printed(lines: Str) -> CommandResult { CommandResult { stdout: "{lines}\n" } }
+
+// Some histories were refused with these errors, and the other candidates were reported on.
+fn printed_despite(errors: Str, lines: Str) -> CommandResult {
+  CommandResult { ..printed(lines), exit_code: 1, stderr: "{errors}\n" }
+}
+
+// The input couldn't be used.
+fn refused(message: Str) -> CommandResult {
+  CommandResult { exit_code: 2, stderr: "exam-passes: {message}\n" }
+}
+
+// Expects this of the command on a day. Here and in the next two, the candidates and the results
+// are given without their headings.
+fn expect_on(
+  day: Str,
+  programme: [u8],
+  candidates: Str,
+  results: Str,
+  expected: CommandResult,
+  options: Str = "",
+) {
+  with_demo(() => {
+    write_file("p", programme)
+    write_file("c", "candidate,stay_ends\n{candidates}")
+    write_file("r", "{heading}{results}")
+    expect run_command("p c r --on {day} {options}") == expected
+  })
+}
+
+fn expect_pages(day: Str, programme: [u8], candidates: Str, results: Str, pages: Str) {
+  expect_on(day, programme, candidates, results, printed(pages))
+}
+
+fn expect_summary(day: Str, programme: [u8], candidates: Str, results: Str, lines: Str) {
+  expect_on(day, programme, candidates, results, printed(lines), options: "--summary")
+}
 
 test "one candidate's report" with scenarios {
   expected = """
@@ -31,8 +72,7 @@ test "one candidate's report" with scenarios {
       2028-02-13  Nursing  after this, the stay ends on 2028-06-14, too soon for Nursing
     """
   with_demo(() => {
-    expect run_command(`p c r --on 2027-01-08 --only "Maria Santos"`)
-      == CommandResult { stdout: "{expected}\n" }
+    expect run_command(`p c r --on 2027-01-08 --only "Maria Santos"`) == printed(expected)
   })
 }
 
@@ -83,10 +123,6 @@ test "a history that breaks the rules holds up only its own report" with scenari
   })
 }
 
-fn refused(message: Str) -> CommandResult {
-  CommandResult { exit_code: 2, stderr: "exam-passes: {message}\n" }
-}
-
 test "input that can't be used stops the run" with scenarios {
   with_demo(() => {
     expect run_command("p c x") == refused("x: no such file or folder")
@@ -95,12 +131,6 @@ test "input that can't be used stops the run" with scenarios {
     expect run_command("p c r") == refused("r: line 2: no candidate is named Bea")
     expect run_command("p c").exit_code == 2
   })
-}
-
-// Expects these pages on 2027-01-08. The candidates and the results are given without their
-// headings.
-fn expect_pages(programme: Str, candidates: Str, results: Str, pages: Str) {
-  expect_on("2027-01-08", programme, candidates, results, CommandResult { stdout: "{pages}\n" })
 }
 
 test "a qualified nurse gains no time by failing" with scenarios {
@@ -123,7 +153,7 @@ test "a qualified nurse gains no time by failing" with scenarios {
       Nursing  valid through 2031-02-14  1         no sitting listed
     Registered Nurse was awarded on 2026-02-15.
     """
-  expect_pages(programme, "Gina,2027-06-14", results, expected)
+  expect_pages("2027-01-08", programme, "Gina,2027-06-14", results, expected)
 }
 
 test "a near miss counts through the day of the award" with scenarios {
@@ -160,7 +190,13 @@ test "a near miss counts through the day of the award" with scenarios {
     The stay ends on 2027-06-14.
     {rest}
     """
-  expect_pages(programme, "Bea,2027-06-14\nDina,2027-06-14\nLuz,2027-06-14", results, expected)
+  expect_pages(
+    "2027-01-08",
+    programme,
+    "Bea,2027-06-14\nDina,2027-06-14\nLuz,2027-06-14",
+    results,
+    expected,
+  )
 }
 
 test "a nurse who has used her attempts isn't told that her stay is too short" with scenarios {
@@ -183,7 +219,7 @@ test "a nurse who has used her attempts isn't told that her stay is too short" w
       Nursing  none                      2 of 2    no attempts left
     No route to Registered Nurse was found: no attempts at Nursing are left.
     """
-  expect_pages(programme, "Tess,2027-06-14", results, expected)
+  expect_pages("2027-01-08", programme, "Tess,2027-06-14", results, expected)
 }
 
 test "she lacks a prerequisite only while she lacks the exam that needs it" with scenarios {
@@ -220,8 +256,16 @@ test "she lacks a prerequisite only while she lacks the exam that needs it" with
     Deadlines (meeting them may not be enough):
       2027-02-14  Nursing  after this, the stay ends on 2027-06-14, too soon for Nursing
     """
-  expect_pages(programme, "Nina,2027-06-14\nCora,2027-06-14", results, expected)
+  expect_pages("2027-01-08", programme, "Nina,2027-06-14\nCora,2027-06-14", results, expected)
 }
+
+// Rosa's programme: no one pass in N3 lasts from Skills until Nursing.
+const n3_needed_twice = """
+  \{"qualification": "Registered Nurse", "required": ["N3", "Nursing"], "exams": [
+    \{"name": "N3", "valid_months": 12, "sittings": ["2027-07-04", "2028-12-03"]},
+    \{"name": "Skills", "prerequisites": ["N3"], "sittings": ["2027-10-03"]},
+    \{"name": "Nursing", "prerequisites": ["Skills"], "sittings": ["2029-02-18"]}]}
+  """
 
 const rosas_way = """
   Registered Nurse takes two or more further passes in one exam. One way:
@@ -232,12 +276,6 @@ const rosas_way = """
   """
 
 test "a nurse who has to pass an exam twice more is shown a way" with scenarios {
-  programme = """
-    \{"qualification": "Registered Nurse", "required": ["N3", "Nursing"], "exams": [
-      \{"name": "N3", "valid_months": 12, "sittings": ["2027-07-04", "2028-12-03"]},
-      \{"name": "Skills", "prerequisites": ["N3"], "sittings": ["2027-10-03"]},
-      \{"name": "Nursing", "prerequisites": ["Skills"], "sittings": ["2029-02-18"]}]}
-    """
   expected = """
     Rosa, on 2027-01-08
     The stay ends on 2029-06-14.
@@ -247,7 +285,7 @@ test "a nurse who has to pass an exam twice more is shown a way" with scenarios 
       Nursing  none  0         needs Skills
     {rosas_way}
     """
-  expect_pages(programme, "Rosa,2029-06-14", "", expected)
+  expect_pages("2027-01-08", n3_needed_twice, "Rosa,2029-06-14", "", expected)
 }
 
 test "she's shown a way only if she has the attempts, and has deadlines either way" with scenarios {
@@ -283,25 +321,7 @@ test "she's shown a way only if she has the attempts, and has deadlines either w
     Deadlines (meeting them may not be enough):
       2028-12-03  N3  after this, the stay ends on 2029-06-14, too soon for N3
     """
-  expect_pages(programme, "Rosa,2029-06-14\nMila,2029-06-14", results, expected)
-}
-
-// Expects this of the command on a day. The candidates and the results are given without their
-// headings.
-fn expect_on(
-  day: Str,
-  programme: [u8],
-  candidates: Str,
-  results: Str,
-  expected: CommandResult,
-  options: Str = "",
-) {
-  with_demo(() => {
-    write_file("p", programme)
-    write_file("c", "candidate,stay_ends\n{candidates}")
-    write_file("r", "{heading}{results}")
-    expect run_command("p c r --on {day} {options}") == expected
-  })
+  expect_pages("2027-01-08", programme, "Rosa,2029-06-14\nMila,2029-06-14", results, expected)
 }
 
 const two_stages = """
@@ -337,8 +357,7 @@ test "a nurse whose last attempt is awaited isn't told that she has no route" wi
     If Nursing on 2028-02-13 is failed:
       No route to Registered Nurse was found: no attempts at Nursing are left.
     """
-  expected = CommandResult { stdout: "{pages}\n" }
-  expect_on("2028-02-14", demo_programme, "Joy,2027-06-14", results, expected)
+  expect_pages("2028-02-14", demo_programme, "Joy,2027-06-14", results, pages)
 }
 
 test "a narrow failure is shown with the stay that it would earn" with scenarios {
@@ -366,8 +385,7 @@ test "a narrow failure is shown with the stay that it would earn" with scenarios
     If Nursing on 2027-02-14 is failed:
       No route to Registered Nurse was found: the stay ends on 2027-06-14, too soon for Nursing.
     """
-  expected = CommandResult { stdout: "{pages}\n" }
-  expect_on("2027-02-20", demo_programme, "Maria,2027-06-14", results, expected)
+  expect_pages("2027-02-20", demo_programme, "Maria,2027-06-14", results, pages)
 }
 
 test "the next sitting is one that she may take even if she has failed today" with scenarios {
@@ -391,8 +409,7 @@ test "the next sitting is one that she may take even if she has failed today" wi
     If JLPT N3 on 2027-07-04 is failed:
       No route to Registered Nurse was found: the stay ends on 2028-12-14, too soon for Nursing.
     """
-  expected = CommandResult { stdout: "{pages}\n" }
-  expect_on("2027-07-04", demo_programme, "Liza,2028-12-14", results, expected)
+  expect_pages("2027-07-04", demo_programme, "Liza,2028-12-14", results, pages)
 }
 
 test "outcomes have headings only if their lines differ" with scenarios {
@@ -448,13 +465,12 @@ test "outcomes have headings only if their lines differ" with scenarios {
     Last chances:
       2028-02-13  Nursing  after this, the stay ends on 2028-06-14, too soon for Nursing
     """
-  expected = CommandResult { stdout: "{pages}\n" }
-  expect_on(
+  expect_pages(
     "2027-01-09",
     demo_programme,
     "Gina,2028-12-14\nTess,2028-06-14\nAna,2028-06-14",
     results,
-    expected,
+    pages,
   )
 }
 
@@ -493,8 +509,7 @@ test "a sitting that she took while waiting is void if she turns out to have fai
         2027-12-05  N3       after this, no sitting of N3 is listed that would do
         2028-01-16  Nursing  after this, the stay ends on 2028-06-14, too soon for Nursing
     """
-  expected = CommandResult { stdout: "{pages}\n" }
-  expect_on("2027-01-20", two_stages, "Rosa,2028-06-14", results, expected)
+  expect_pages("2027-01-20", two_stages, "Rosa,2028-06-14", results, pages)
 }
 
 test "a result that rests on an awaited one is refused, and an excused absence isn't"
@@ -527,7 +542,7 @@ test "a result that rests on an awaited one is refused, and an excused absence i
   errors = """
     exam-passes: Bea: Nursing on 2027-01-17: it rests on an awaited result
     """
-  expected = CommandResult { exit_code: 1, stdout: "{pages}\n", stderr: "{errors}\n" }
+  expected = printed_despite(errors, pages)
   expect_on("2027-01-20", two_stages, "Bea,2028-06-14\nLuz,2028-06-14", results, expected)
 }
 
@@ -560,7 +575,7 @@ test "too many awaited results, a second line and a sitting after her stay are r
     exam-passes: Eva: N3 on 2026-07-05: that sitting already has a result or an absence
     exam-passes: Fe: N3 on 2026-07-05: the stay ended on 2026-07-04
     """
-  expected = CommandResult { exit_code: 1, stdout: "{pages}\n", stderr: "{errors}\n" }
+  expected = printed_despite(errors, pages)
   expect_on(
     "2026-11-02",
     five_sittings,
@@ -586,14 +601,11 @@ test "a summary has one line for each nurse, with the most urgent first" with sc
       Grace Dizon   qualified
     """
   with_demo(() => {
-    expect run_command("p c r --on 2027-01-08 --summary")
-      == CommandResult { stdout: "{expected}\n" }
+    expect run_command("p c r --on 2027-01-08 --summary") == printed(expected)
     expect run_command(`p c r --on 2027-01-08 --summary --only "Joy Reyes"`).stdout
       == "Summary on 2027-01-08\n  Joy Reyes  last chance 2028-02-13 Nursing\n"
   })
 }
-
-fn add_demo_results(results: Str) { write_file("r", concat([demo_results, results])) }
 
 test "a summary plans for the worst of the awaited results that count" with scenarios {
   results = """
@@ -611,8 +623,7 @@ test "a summary plans for the worst of the awaited results that count" with scen
     """
   with_demo(() => {
     add_demo_results(results)
-    expect run_command("p c r --on 2027-02-20 --summary")
-      == CommandResult { stdout: "{expected}\n" }
+    expect run_command("p c r --on 2027-02-20 --summary") == printed(expected)
   })
 }
 
@@ -628,13 +639,12 @@ test "a nurse whose history is refused has no line in a summary" with scenarios 
       Maria Santos  qualified
       Grace Dizon   qualified
     """
-  stderr = "exam-passes: Ana Bautista: JLPT N3 on 2026-12-06: it needs a valid pass in JLPT N5 from an earlier day\n"
+  errors = "exam-passes: Ana Bautista: JLPT N3 on 2026-12-06: it needs a valid pass in JLPT N5 from an earlier day"
   with_demo(() => {
     add_demo_results(results)
-    expect run_command("p c r --on 2027-03-01 --summary")
-      == CommandResult { exit_code: 1, stdout: "{expected}\n", stderr }
+    expect run_command("p c r --on 2027-03-01 --summary") == printed_despite(errors, expected)
     expect run_command(`p c r --on 2027-03-01 --summary --only "Ana Bautista"`)
-      == CommandResult { exit_code: 1, stdout: "Summary on 2027-03-01\n", stderr }
+      == printed_despite(errors, "Summary on 2027-03-01")
   })
 }
 
@@ -646,24 +656,11 @@ test "input that can't be used gets no summary's heading" with scenarios {
   })
 }
 
-// Expects this summary on 2027-01-08. The candidates and the results are given without their
-// headings.
-fn expect_summary(programme: Str, candidates: Str, results: Str, expected: Str) {
-  printed = CommandResult { stdout: "{expected}\n" }
-  expect_on("2027-01-08", programme, candidates, results, printed, options: "--summary")
-}
-
 test "a summary of nobody is just its heading" with scenarios {
-  expect_summary(two_stages, "", "", "Summary on 2027-01-08")
+  expect_summary("2027-01-08", two_stages, "", "", "Summary on 2027-01-08")
 }
 
 test "a summary goes by kind, and then by the candidates' file" with scenarios {
-  programme = """
-    \{"qualification": "Registered Nurse", "required": ["N3", "Nursing"], "exams": [
-      \{"name": "N3", "valid_months": 12, "sittings": ["2027-07-04", "2028-12-03"]},
-      \{"name": "Skills", "prerequisites": ["N3"], "sittings": ["2027-10-03"]},
-      \{"name": "Nursing", "prerequisites": ["Skills"], "sittings": ["2029-02-18"]}]}
-    """
   candidates = """
     Tess,2029-06-14
     Luz,2029-06-14
@@ -688,7 +685,7 @@ test "a summary goes by kind, and then by the candidates' file" with scenarios {
       Tess   qualified
       Cora   qualified
     """
-  expect_summary(programme, candidates, results, expected)
+  expect_summary("2027-01-08", n3_needed_twice, candidates, results, expected)
 }
 
 test "the programme's order picks a nurse's exam, but not her place in a summary" with scenarios {
@@ -714,7 +711,7 @@ test "the programme's order picks a nurse's exam, but not her place in a summary
       Alma  last chance 2027-06-06 Speaking
       Nina  last chance 2028-06-04 Speaking
     """
-  expect_summary(programme, candidates, results, expected)
+  expect_summary("2027-01-08", programme, candidates, results, expected)
 }
 
 test "a line says that a result is awaited, even if no result would change it" with scenarios {
@@ -743,7 +740,7 @@ test "a line says that a result is awaited, even if no result would change it" w
       Lea    last chance 2027-12-05 N3
       Gina   qualified, result awaited
     """
-  expect_summary(programme, candidates, results, expected)
+  expect_summary("2027-01-08", programme, candidates, results, expected)
 }
 
 test "a summary doesn't say outright that a nurse who may have passed has no route" with scenarios {
@@ -758,7 +755,7 @@ test "a summary doesn't say outright that a nurse who may have passed has no rou
       Bea  no route
       Lea  last chance 2027-12-05 N3
     """
-  expect_summary(two_stages, candidates, "Joy,2026-12-06,N3,awaited,,", expected)
+  expect_summary("2027-01-08", two_stages, candidates, "Joy,2026-12-06,N3,awaited,,", expected)
 }
 
 test "a summary's columns line up for any name, which can't send commands to the terminal"
@@ -770,7 +767,7 @@ test "a summary's columns line up for any name, which can't send commands to the
       Ana\u{fffd}[2J  no route
     """
   candidates = "Peña,2027-01-01\n山田,2027-01-01\nAna\u{1b}[2J,2027-01-01"
-  expect_summary(two_stages, candidates, "", expected)
+  expect_summary("2027-01-08", two_stages, candidates, "", expected)
 }
 
 const n3_or_skills = """
@@ -800,8 +797,7 @@ test "a day on which she has to pass one of two exams is a last chance" with sce
       2027-12-05  N3            after this, the N3 pass ends on 2027-07-05, and no sitting of N3 is listed that would do
       2028-02-13  Nursing       after this, no sitting of Nursing is listed that would do
     """
-  expected = CommandResult { stdout: "{page}\n" }
-  expect_on("2027-06-01", programme, "Ana,2028-06-14", "Ana,2025-07-06,N3,passed,,", expected)
+  expect_pages("2027-06-01", programme, "Ana,2028-06-14", "Ana,2025-07-06,N3,passed,,", page)
 }
 
 test "she's told if that day's other last chance isn't enough" with scenarios {
@@ -829,8 +825,7 @@ test "she's told if that day's other last chance isn't enough" with scenarios {
       2027-12-05  N3            after this, the N3 pass ends on 2027-07-05, and no sitting of N3 is listed that would do
       2028-02-13  Nursing       after this, no sitting of Nursing is listed that would do
     """
-  expected = CommandResult { stdout: "{page}\n" }
-  expect_on("2027-07-04", programme, "Ana,2028-06-14", "Ana,2025-07-06,N3,passed,,", expected)
+  expect_pages("2027-07-04", programme, "Ana,2028-06-14", "Ana,2025-07-06,N3,passed,,", page)
 }
 
 test "either of two retakes that can't wait is a last chance" with scenarios {
@@ -859,9 +854,7 @@ test "either of two retakes that can't wait is a last chance" with scenarios {
       2027-02-14  Nursing   after this, the N3 pass ends on 2027-07-05
       2028-02-13  Nursing   after this, no sitting of Nursing is listed that would do
     """
-  expect_on("2026-11-01", programme, "Ana,2028-06-14", results, CommandResult {
-    stdout: "{page}\n",
-  })
+  expect_pages("2026-11-01", programme, "Ana,2028-06-14", results, page)
 }
 
 test "a summary names all that she has to pass on the day" with scenarios {
@@ -893,8 +886,7 @@ test "a summary names all that she has to pass on the day" with scenarios {
       Cora  last chance 2026-12-06 N3
       Ana   last chance 2027-02-14 Nursing
     """
-  expected = CommandResult { stdout: "{lines}\n" }
-  expect_on("2026-11-01", programme, candidates, results, expected, options: "--summary")
+  expect_summary("2026-11-01", programme, candidates, results, lines)
 }
 
 test "a sitting from which she's excused in advance isn't her last chance" with scenarios {
@@ -912,8 +904,7 @@ test "a sitting from which she's excused in advance isn't her last chance" with 
     """
   with_demo(() => {
     add_demo_results("Joy Reyes,2028-02-13,Nursing,excused,,\n")
-    expect run_command(`p c r --on 2027-01-08 --only "Joy Reyes"`)
-      == CommandResult { stdout: "{expected}\n" }
+    expect run_command(`p c r --on 2027-01-08 --only "Joy Reyes"`) == printed(expected)
   })
 }
 
@@ -930,11 +921,10 @@ test "an absence that's excused in advance counts in a summary, and is checked" 
       Maria Santos  last chance 2027-12-05 JLPT N3
       Grace Dizon   qualified
     """
-  stderr = "exam-passes: Ana Bautista: Nursing on 2028-02-14: no sitting is listed on that day\n"
+  errors = "exam-passes: Ana Bautista: Nursing on 2028-02-14: no sitting is listed on that day"
   with_demo(() => {
     add_demo_results(results)
-    expect run_command("p c r --on 2027-07-20 --summary")
-      == CommandResult { exit_code: 1, stdout: "{expected}\n", stderr }
+    expect run_command("p c r --on 2027-07-20 --summary") == printed_despite(errors, expected)
   })
 }
 
@@ -995,7 +985,7 @@ test "a sitting whose pass would expire too soon is marked too early" with scena
         2027-07-04  N3       after this, no sitting of N3 is listed that would do
         2028-02-13  Nursing  after this, no sitting of Nursing is listed that would do
     """
-  expect_on("2027-01-09", programme, candidates, results, CommandResult { stdout: "{pages}\n" })
+  expect_pages("2027-01-09", programme, candidates, results, pages)
 }
 
 test "ditto marks in a column of notes stop the run" with scenarios {
