@@ -62,6 +62,36 @@ test "a sitting whose pass would expire too soon is marked too early" with scena
   expect_pages("2027-01-09", programme, candidates, results, pages)
 }
 
+test "one day's retakes keep the order in which the search finds them" with scenarios {
+  // It meets the required exams before their prerequisites, so Ethics comes before N3.
+  programme = """
+    \{"qualification": "Nurse", "required": ["Ethics", "Nursing"], "exams": [
+      \{"name": "N3", "valid_months": 24, "sittings": ["2025-07-06", "2026-12-06"]},
+      \{"name": "Ethics", "valid_months": 24, "sittings": ["2025-07-06", "2026-12-06"]},
+      \{"name": "Nursing", "prerequisites": ["N3"], "sittings": ["2027-02-14", "2028-02-13"]}]}
+    """
+  results = """
+    Ana,2025-07-06,N3,passed,,
+    Ana,2025-07-06,Ethics,passed,,
+    """
+  expected = """
+    Ana, on 2026-11-01
+    The stay ends on 2028-06-14.
+      Exam     Pass                      Attempts  May sit next
+      N3       valid through 2027-07-05  1         2026-12-06 (voluntary)
+      Ethics   valid through 2027-07-05  1         2026-12-06 (voluntary)
+      Nursing  none                      0         2027-02-14
+    Still to pass for Nurse, with the sittings that are in time:
+      Nursing  2027-02-14, 2028-02-13
+    Last chances:
+      2026-12-06  Ethics   after this, no sitting of Nursing after 2027-02-14 is in time
+      2026-12-06  N3       after this, no sitting of Nursing after 2027-02-14 is in time
+      2027-02-14  Nursing  after this, the N3 pass ends on 2027-07-05 and the Ethics pass ends on 2027-07-05
+      2028-02-13  Nursing  after this, no sitting of Nursing is listed that would do
+    """
+  expect_pages("2026-11-01", programme, "Ana,2028-06-14", results, expected)
+}
+
 const n3_or_skills = """
   \{"name": "N3", "valid_months": 24, "sittings": ["2025-07-06", "2027-07-04", "2027-12-05"]},
   \{"name": "Skills", "prerequisites": ["N3"], "sittings": ["2027-07-04", "2027-10-03"]},

@@ -140,7 +140,7 @@ fn check_against_every_route(world: World) {
     found.own_chances().filter(last => not stages.any(stage => stage.exam == last.sitting().exam))
   gone = stages.flat_map(stage => world.sittings_gone_when_needed(plans, stage))
 
-  // No rule orders the retakes of one day.
+  // No rule orders the retakes of one day. cases/last_chances.tests pins the order that they have.
   expect others.map(last => (last.date, last.sitting().exam)).sorted()
     == gone.map(sitting => (sitting.date, sitting.exam)).sorted()
   expect found.last_chances.map(last => last.date).is_sorted()
