@@ -122,6 +122,16 @@ test "input that can't be used stops the run" with scenarios {
   })
 }
 
+test "a programme that lists an exam before its prerequisite stops the run" with scenarios {
+  programme = """
+    \{"qualification": "Nurse", "required": ["Nursing"], "exams": [
+      \{"name": "Nursing", "prerequisites": ["N3"], "sittings": ["2028-02-13"]},
+      \{"name": "N3", "sittings": ["2027-07-04"]}]}
+    """
+  expected = refused("p: Nursing needs N3, which has to be listed before it")
+  expect_on("2027-01-09", programme, "Ana,2028-06-14", "", expected)
+}
+
 test "ditto marks in a column of notes stop the run" with scenarios {
   results = """
     candidate,date,exam,result,missed_by,until,note

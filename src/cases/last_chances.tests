@@ -62,6 +62,33 @@ test "a sitting whose pass would expire too soon is marked too early" with scena
   expect_pages("2027-01-09", programme, candidates, results, pages)
 }
 
+test "a last chance can warn that she'd need repeats" with scenarios {
+  programme = """
+    \{"qualification": "Nurse", "required": ["N3", "Nursing"], "exams": [
+      \{"name": "N3", "valid_months": 12, "sittings": ["2027-07-04", "2028-12-03"]},
+      \{"name": "Skills", "prerequisites": ["N3"], "sittings": ["2027-10-03"]},
+      \{"name": "Nursing", "prerequisites": ["Skills"],
+        "sittings": ["2028-02-13", "2029-02-18"]}]}
+    """
+  expected = """
+    Rosa, on 2027-01-09
+    The stay ends on 2029-06-14.
+      Exam     Pass  Attempts  May sit next
+      N3       none  0         2027-07-04
+      Skills   none  0         needs N3
+      Nursing  none  0         needs Skills
+    Still to pass for Nurse, with the sittings that are in time:
+      N3       2027-07-04
+      Skills   2027-10-03
+      Nursing  2028-02-13
+    Last chances:
+      2027-07-04  N3       after this, no sitting of Skills is listed that would do
+      2027-10-03  Skills   after this, no sitting of Skills is listed that would do
+      2028-02-13  Nursing  after this, it would take two or more further passes in one exam
+    """
+  expect_pages("2027-01-09", programme, "Rosa,2029-06-14", "", expected)
+}
+
 test "one day's retakes keep the order in which the search finds them" with scenarios {
   // It meets the required exams before their prerequisites, so Ethics comes before N3.
   programme = """

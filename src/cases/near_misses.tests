@@ -67,3 +67,33 @@ test "a near miss counts through the day of the award" with scenarios {
     expected,
   )
 }
+
+test "two near misses extend her stay and a pass to a leap day, and a third earns nothing"
+    with scenarios {
+  programme = """
+    \{"qualification": "Nurse", "required": ["Nursing"], "exams": [
+      \{"name": "N3", "valid_months": 24, "sittings": ["2025-03-01", "2027-12-05"]},
+      \{"name": "Nursing", "prerequisites": ["N3"],
+        "near_miss": \{"within_points": 5, "months": 6, "extends_stay": true,
+          "extends_passes": ["N3"], "times": 2},
+        "sittings": ["2025-08-03", "2026-02-15", "2026-08-02", "2028-02-29", "2028-08-06"]}]}
+    """
+  results = """
+    Fe,2025-03-01,N3,passed,,
+    Fe,2025-08-03,Nursing,failed,5,
+    Fe,2026-02-15,Nursing,failed,1,
+    Fe,2026-08-02,Nursing,failed,1,
+    """
+  expected = """
+    Fe, on 2027-01-09
+    The stay ends on 2028-02-29, extended from 2027-02-28.
+      Exam     Pass                      Attempts  May sit next
+      N3       valid through 2028-02-29  1         2027-12-05 (voluntary)
+      Nursing  none                      3         2028-02-29
+    Still to pass for Nurse, with the sittings that are in time:
+      Nursing  2028-02-29
+    Last chances:
+      2028-02-29  Nursing  after this, the stay ends on 2028-02-29, too soon for Nursing
+    """
+  expect_pages("2027-01-09", programme, "Fe,2027-02-28", results, expected)
+}

@@ -63,6 +63,38 @@ test "she lacks a prerequisite only while she lacks the exam that needs it" with
   expect_pages("2027-01-08", programme, "Nina,2027-06-14\nCora,2027-06-14", results, expected)
 }
 
+test "a wait that outlasts the listed sittings leaves no route, as does a stay that's over"
+    with scenarios {
+  programme = """
+    \{"qualification": "Nurse", "required": ["N3"], "exams": [
+      \{"name": "N5", "sittings": ["2027-07-04"]},
+      \{"name": "N3", "wait_days": 211, "sittings": ["2026-12-06", "2027-07-04"]}]}
+    """
+  results = """
+    Dina,2026-03-02,N5,exempt,,2027-03-01
+    Dina,2026-12-06,N3,failed,,
+    Dina,2027-07-04,N5,passed,,
+    Dina,2027-08-01,N3,exempt,,
+    """
+  expected = """
+    Dina, on 2027-01-09
+    The stay ends on 2027-12-31.
+    Not counted yet: 2 later results.
+      Exam  Pass                       Attempts  May sit next
+      N5    exempt through 2027-03-01  0         2027-07-04
+      N3    none                       1         waiting after 2026-12-06
+    No route to Nurse was found: no sitting of N3 is listed that would do.
+
+    Eva, on 2027-01-09
+    The stay ended on 2027-01-08.
+      Exam  Pass  Attempts  May sit next
+      N5    none  0         nothing within the stay
+      N3    none  0         nothing within the stay
+    No route to Nurse was found: the stay ended on 2027-01-08, too soon for N3.
+    """
+  expect_pages("2027-01-09", programme, "Dina,2027-12-31\nEva,2027-01-08", results, expected)
+}
+
 test "with no route, a deadline is only the last sitting before something runs out" with scenarios {
   expected = """
     No route to Registered Nurse was found: the stay ends on 2027-12-31, too soon for Nursing.

@@ -141,6 +141,27 @@ test "a summary plans for the worst of the awaited results that count" with scen
   })
 }
 
+test "a line has one outcome's joint chance, which may not hold in another" with scenarios {
+  // If Ana has failed, she needs N3 that day, as Bea does.
+  programme = """
+    \{"qualification": "Nurse", "required": ["Skills", "Nursing"], "exams": [
+      \{"name": "N3", "valid_months": 24,
+        "sittings": ["2025-07-06", "2027-07-04", "2027-12-05"]},
+      \{"name": "Skills", "prerequisites": ["N3"], "sittings": ["2027-07-04", "2027-10-03"]},
+      \{"name": "Nursing", "prerequisites": ["N3"], "sittings": ["2028-02-13"]}]}
+    """
+  results = """
+    Ana,2025-07-06,N3,awaited,,
+    Bea,2025-07-06,N3,failed,,
+    """
+  lines = """
+    Summary on 2025-07-20
+      Ana  last chance 2027-07-04 N3 or Skills, result awaited
+      Bea  last chance 2027-07-04 N3
+    """
+  expect_summary("2025-07-20", programme, "Ana,2028-06-14\nBea,2028-06-14", results, lines)
+}
+
 test "a line says that a result is awaited, even if no result would change it" with scenarios {
   programme = """
     \{"qualification": "Registered Nurse", "required": ["N3", "Nursing"], "exams": [
