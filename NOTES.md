@@ -1,11 +1,12 @@
 # Notes
+README.md explains the terms that are used here. No question about the spec is open.
 
 ## Rules that must always hold
 1. A nurse is qualified only if all her required passes were valid on the same day. She is qualified
    from the first such day, and it's never taken back.
 2. An excused absence never uses an attempt.
-3. Failing a voluntary retake never removes or shortens a pass that is still valid. Nor does anything
-   else.
+3. Failing a retake never removes or shortens a pass that is still valid, whether it's marked
+   voluntary or not. Nor does anything else.
 4. No sitting counts, or is offered, unless the nurse holds its prerequisites, has an attempt left,
    has served her wait and is within her stay.
 5. A near miss earns the extension that was promised, and nothing else earns one. It never brings
@@ -28,8 +29,8 @@
    if she has no valid pass in it today, and it's either required or a prerequisite of an exam that
    she lacks.
 9. A nurse who can qualify only by two or more further passes in one exam is shown one way, in place
-   of the "No route" line, unless the check of repeats reaches its limit. If she passes every sitting
-   of it, each result is accepted and she is qualified. No single sitting could be left out.
+   of the "No route" line, unless the check of repeats gives up. If she passes every sitting of it,
+   each result is accepted and she is qualified. No single sitting could be left out.
 
 While a result is awaited, rules 1 to 9 hold within each of her outcomes, and so do these:
 
@@ -57,65 +58,46 @@ On any page, and within each outcome:
     likewise named as what's in her way if a sitting that would do is listed after it, excused or not.
 
 ## Other rules that a user would notice
-- Apart from a joint chance, each last chance is worked out alone, so she may not be able to meet them
-  all together.
+Of her history:
+- Different exams may be sat on the same day. That day's exemptions count first, then its passes, and
+  then its failures. So a near miss today extends a pass that she has yet to gain today, and her routes
+  allow for that.
+- A sitting today is open until it has an entry, which may be `awaited`.
+- The stay limits only sittings, so an exemption after it can still complete the qualification.
+- A failed retake starts the wait. A passed one renews the pass, unless the one that she holds lasts
+  longer.
+- A pass that she gained stands when its prerequisite later expires.
+- A period in months ends the day before the same date in its last month, or at the end of that month
+  if it has no such date.
+
+Of what's ahead of her:
 - A joint chance goes by her routes, so it doesn't name an exam that would help only if she passed it
   that day and again later. Nor does it name the exam whose last sitting is at stake, even if that's
   held on the day, just as a single retake's last chance doesn't.
 - Her other last chances on a joint chance's day are taken as open to her, not as passed. So if two
   retakes share a day with Nursing's first last chance, she's still warned that she needs one of them
   to keep next year's Nursing open.
-- If a nurse has no route in several outcomes but not in all, her summary line names the last on her
-  page. If several outcomes' last chances tie by date and first name, it shows the first.
-- A near miss earns nothing while she holds that exam's pass, even on a renewal that she needs. Need
-  shifts when dates are added, and a granted extension mustn't.
-- A pass uses an attempt, and the count never starts again. So a nurse who passes at her last attempt
-  can't sit again when that pass expires.
-- An unexcused absence uses an attempt, and starts no wait.
-- A result takes effect on the day of its sitting, and opens the next stage from the day after.
-- Nobody sits after her stay. But the stay limits only sittings, so a later exemption can still
-  complete the qualification.
-- If her attempt limits rule out every way with repeats, the report says that too few attempts are
-  left. The check of repeats stops after a fixed amount of work, and the report then says that there
-  are too many ways to check, and shows none.
-- A nurse who has a route is shown no way with repeats, though a last chance may warn of needing one.
+- A last chance may warn that she'd need repeats after it, and then shows no way.
 - Apart from rule 8, if several things are in her way, the first that the search meets is named.
-- A qualified nurse's used attempts show only in the table, even at an exam whose pass has expired.
-- A past sitting with no entry counts as one that she didn't enter. A sitting today is open until it
-  has an entry, which may be `awaited`.
-- An awaited result may be passed, narrowly failed (only where that would earn the extension) or
-  failed, with effect from its sitting's day. It's void where the earlier choices wouldn't allow the
-  sitting, and then counts for nothing and uses no attempt.
-- A history is refused if an awaited sitting is void in every outcome or has another result or absence,
-  if some outcome doesn't allow another entry, or if more than four counted results are awaited. An
-  exemption on the day of an awaited sitting isn't another result of it.
-- If a history with awaited results has several faults, more than four awaited results come first, and
-  then an awaited sitting with a second line. Next is the earlier of a sitting that's always void and
-  an entry that rests on an awaited result. If no outcome allows all her entries, the one named is
-  where the outcome that gets furthest stops. Where outcomes give different reasons for one entry,
-  it's the first outcome's.
+- If she has no route, a retake is marked "(renewal)" whenever the pass that she holds will expire.
+
+While a result is awaited:
+- In each outcome, the result takes effect from the day of its sitting.
+- A history is also refused if an awaited sitting is void in every outcome, or has another result or
+  absence. An exemption on that day isn't another result of it.
+- Of several faults, more than four awaited results come first, and then an awaited sitting with a
+  second line. Next is the earlier of a sitting that's always void and an entry that rests on an
+  awaited result. If no outcome allows all her entries, the one named is where the outcome that gets
+  furthest stops. Where outcomes give different reasons for one entry, it's the first outcome's.
 - If an exemption in one outcome and a pass in another end on the same day, she's shown as exempt,
   since the exemption is hers whatever the result.
-- Outcomes give the same reason under "May sit next" if its words are the same. So "nothing within the
-  stay" is one reason, even if their stays differ.
-- A summary's `no route` or `needs repeats` has no date, and her deadlines don't move her in the list.
-  The reason, the way and the deadlines (rules 7 to 9) are on her page.
-- Different exams may be sat on the same day. That day's exemptions count first, then its passes,
-  and then its failures. So a near miss today extends a pass that she has yet to gain today, and her
-  routes allow for that.
-- In these rules, a voluntary retake is any sitting of an exam in which she still has a valid pass.
-  That includes one that the report marks "(too early)" or "(renewal)". It's a renewal if all her routes
-  need that exam and it's in time, or if she has no route and the pass will expire.
-- While a result is awaited, "(too early)" can also mark a sitting that's too late: the first that every
-  outcome allows may come after all that are in time in one of them.
-- A failed voluntary retake uses an attempt and starts the wait. A passed one renews the pass, unless
-  the one that she holds lasts longer.
+- If no sitting is open in every outcome, "May sit next" gives a reason only if they all give it in the
+  same words. So "nothing within the stay" is one reason, even if their stays differ.
+- "(too early)" can also mark a sitting that's too late: the first that every outcome allows may come
+  after all that are in time in one of them.
+- If she has no route in several outcomes but not in all, her summary line names the last on her page.
+  If several outcomes' last chances tie by date and first name, it shows the first.
+
+Of the files:
 - A programme is refused if a near miss would extend neither the stay nor another exam's pass.
-- A near miss extends an exemption as it does a pass. A failure with no `missed_by` is no near miss.
-- An excused absence is accepted for any listed sitting, even one that she couldn't have entered.
-- A pass that she gained stands when its prerequisite later expires.
-- A period in months ends the day before the same date in its last month, or at the end of that month
-  if it has no such date.
-- Results dated after the day of the report are neither counted nor checked, apart from excused
-  absences. The report says how many are left out.
 - Names of candidates and exams have to match exactly, apart from spaces around a CSV cell.
