@@ -88,12 +88,6 @@ proof fn prerequisites_after_excuse(before: Standing, after: Standing, entries: 
 
   date = entries[at].date
   prove every day: Date {
-    if day <= date {
-      strictly_before(entries[..at + 1], day) == strictly_before(entries[..at], day)
-    }
-  }
-
-  prove every day: Date {
     if day > date {
       strictly_before(entries[..at + 1], day) == entries[..at + 1]
         and strictly_before(entries[..at], day) == entries[..at]
