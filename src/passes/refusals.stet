@@ -63,7 +63,11 @@ pub fn Standing.refusal(self, exam: Exam, date: Date) -> Refusal? {
 fn Standing.sitting_refusal(self, exam: Exam, date: Date) -> Refusal? {
   claim (result is none) == @may_sit(exam, date)
 
-  if not exam.sittings.has(date) { return :no_such_sitting }
+  if exam.sittings.has(date) { @listed_refusal(exam, date) } else { :no_such_sitting }
+}
+
+// The same, for a day on which the exam is known to be held.
+fn Standing.listed_refusal(self, exam: Exam, date: Date) -> Refusal? {
   if @bar(exam, date) is some(reason) { return reason }
   :missing_prerequisite(
     try exam.prerequisites.first_where(name => not @meets_prerequisite(name, date))
@@ -77,7 +81,7 @@ pub fn Standing.open_sittings(self, exam: Exam) -> List<Date> {
     if date >= @today and @may_sit(exam, date) { result.has(date) }
   }
 
-  exam.sittings.filter(date => date >= @today and @refusal(exam, date) is none)
+  exam.sittings.filter(date => date >= @today and @listed_refusal(exam, date) is none)
 }
 
 fn Standing.entry_refusal(self, exam: Exam, entry: Entry) -> Refusal? {
